@@ -1,0 +1,19 @@
+# Notes
+
+## Open questions about the spec
+- **Does a payment erase a whole debt?** The spec says both that it "erases a debt" and that it
+  "reduces that debt by exactly the note's value". Here a debt is a whole number of notes, and a
+  payment erases one note's worth of it, so the note can go round a loop more than once.
+- **May a player steer the note along someone else's claim?** Here yes, and the claim's owner gets
+  the commission. Otherwise the day could stall while the holder still had someone to pay.
+- **Does a payment with no choice in it use up a turn?** Here no, since the turns are for "choosing".
+
+## Rules that must always hold
+1. The note only moves along an unpaid debt of whoever holds it.
+2. A payment takes exactly the note's value off that one debt, and nobody pays more than they owe.
+3. Each payment earns exactly one commission, and it goes to the player who bought that claim.
+4. The day ends when the holder owes nothing, and never before.
+5. A claim goes to its highest bidder, who pays what they bid. Nobody else pays, and nobody spends
+   coins that they don't have.
+6. A move that's refused costs me nothing: no coins and no turn.
+7. Brokers play by the same rules as I do.
