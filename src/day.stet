@@ -1,0 +1,74 @@
+// The part of a day when the note travels: whose turn it is, and who collects each commission.
+import ./town { Town, is_payment }
+
+pub const commission = 10  // in coins
+
+pub type Seat = Int where it >= 0
+pub type Coins = Int where it >= 0
+
+pub type Day {
+  pub readonly town: Town,
+  pub readonly owners: List<Seat>,  // who holds the claim on each debt
+  pub readonly purses: List<Coins>,
+  pub readonly turn: Seat,               // who makes the next choice
+  pub readonly journey: List<Int> = [],  // the debt of each payment so far
+}
+  claim @owners.size == @town.debts.size and @turn < @purses.size
+  claim every owner in @owners { owner < @purses.size }
+
+  // The journey is unbroken, and leads to whoever has the note.
+  claim every debt in @journey { 0 <= debt < @town.debts.size }
+  claim every at in 1..@journey.size {
+    @town.debts[@journey[at - 1]].creditor == @town.debts[@journey[at]].debtor
+  }
+  claim if @journey.last() is some(debt) { @town.debts[debt].creditor == @town.holder }
+
+pub fn Day.new(
+  take town: Town,
+  take owners: List<Seat>,
+  take purses: List<Coins>,
+  turn: Seat,
+) -> Day {
+  require owners.size == town.debts.size and turn < purses.size
+  require owners.all(owner => owner < purses.size)
+
+  Day { town, owners, purses, turn }
+}
+
+pub fn Day.is_over(self) -> Bool {
+  claim result == every debt in @town.debts {
+    if debt.debtor == @town.holder { debt.owed == 0 }
+  }
+
+  @town.is_dead_end()
+}
+
+// Returns the debt that has to be paid next, if the holder has just one creditor left.
+pub fn Day.forced_payment(self) -> Int? {
+  claim if result is some(debt) { @town.can_pay(debt) }
+
+  [only] = @town.payable() else return none
+  only
+}
+
+pub fn Day.pay(edit self, debt: Int) {
+  claim succeeds == (old self).town.can_pay(debt)
+  claim if fails { self == old self }
+  claim if succeeds {
+    is_payment(old @town, @town, debt) and @journey == old @journey + [debt]
+  }
+
+  // The claim's owner gets one commission, whoever steered, and no other purse changes.
+  claim @owners == old @owners and @purses.size == old @purses.size
+  claim if succeeds {
+    every seat, purse in @purses {
+      purse == (old @purses)[seat] + (if seat == @owners[debt] { commission } else { 0 })
+    }
+  }
+
+  was_choice = @forced_payment() is none
+  @town.pay(debt)
+  @journey.push(debt)
+  @purses[@owners[debt]] += commission
+  if was_choice { @turn = (@turn + 1) % @purses.size }
+}
