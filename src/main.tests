@@ -1,15 +1,80 @@
 // These tests run the real main on a simulated machine.
-import server/scenarios { run_command }
+import server/scenarios { CommandResult, run_command }
 
 fn with_game(scene: fn()) { scenarios.run(main, autostart: false, scene) }
 
-test "a seed deals the same town every time" with scenarios {
+// Seed 7's first town has the note with the Smith, and these debts:
+//   Baker:  Miller £40, Smith £60, Tailor £60     Miller: Baker £20
+//   Doctor: Miller £40                            Smith:  Farmer £20, Tailor £20
+//   Farmer: Grocer £40                            Tailor: Baker £40, Doctor £40
+//   Grocer: Baker £20, Tailor £40
+fn ann_and_bo(input: Str) -> CommandResult { run_command("--seed 7 Ann Bo", input: input) }
+
+// Bo outbids Ann for the first lot, and the others go free: Bo opens the even ones.
+const bids = "3\n5\n" + "pass\n".repeat(22)
+
+test "two people play a day" with scenarios {
   with_game(() => {
-    expect run_command("--seed 7") == run_command("--seed 7")
-    expect run_command("--seed 7").stdout.contains("Baker")
+    game = ann_and_bo(bids + "Tailor\nd\nmiller\n")
+    expect game.exit_code == 0 and game.stderr == ""
+    expect game.stdout.contains("  Ann bids 3.\nBo, you have 50 coins. Bid 4 or more, or pass?\n")
+    expect game.stdout.contains("  Bo bids 5.\n  Sold to Bo for 5 coins.\n")
+    expect game.stdout.contains("""
+      Bo, whom should the Tailor pay?
+        Baker   £40 (Ann)  then on to Miller (Bo) or Smith (Bo) or Tailor (Ann)
+        Doctor  £40 (Bo)   then on to Miller (Bo)
+        2. The Tailor pays the Doctor (£20 to go). Bo collects 10.
+        3. The Doctor pays the Miller (£20 to go). Bo collects 10.
+        4. The Miller pays the Baker (paid off). Bo collects 10.
+      Ann, whom should the Baker pay?
+        Miller  £40 (Bo)   a dead end
+        Smith   £60 (Bo)   then on to Farmer (Ann)
+        Tailor  £60 (Ann)  then on to Baker (Ann) or Doctor (Bo)
+        5. The Baker pays the Miller (£20 to go). Bo collects 10.
+
+      The Miller owes nothing and keeps the note. Its journey today:
+        Smith → Tailor → Doctor → Miller → Baker → Miller
+      One £20 note paid off £100 of the town's £440 of debt.
+
+             at dawn  spent  collected  at dusk
+        Ann       50      0          0       50
+        Bo        50      5         50       95
+      """)
+  })
+}
+
+test "a refused move is explained, and costs no coins and no turn" with scenarios {
+  with_game(() => {
+    clean = ann_and_bo(bids + "t\nd\nm\n").stdout
+    clumsy = ann_and_bo(
+      "51\nlots\n-2\n\n3\n3\n5\n" + "p\n".repeat(22) + "baker\nsmith\n7\nt\nd\nm\n"
+    ).stdout
+    expect clumsy.contains("You only have 50 coins.\nAnn, ")
+    expect clumsy.contains("You have to bid more than 3.\nBo, ")
+    expect clumsy.contains("The Smith owes the Baker nothing.\nAnn, ")
+    expect clumsy.cut_text("  1. ").1 == clean.cut_text("  1. ").1
+  })
+}
+
+test "the ledger and the rules can be asked for at any question" with scenarios {
+  with_game(() => {
+    shown = ann_and_bo("3\n5\nledger\nhelp\nquit\n").stdout
+    expect shown.contains("Miller £40 (Bo)  Smith £60")
+    expect shown.contains("The Smith has the note. Coins: Ann 50, Bo 45.")
+    expect shown.count("Everyone in town owes somebody") == 2
+  })
+}
+
+test "a game that's left unfinished doesn't end the day" with scenarios {
+  with_game(() => {
+    quit = ann_and_bo(bids + "t\nquit\n")
+    expect quit.exit_code == 0 and quit.stdout.ends_with("with the game unfinished.\n")
+    cut = ann_and_bo(bids + "t\n")
+    expect cut.exit_code == 1 and cut.stderr == "banknote: the input ended before the game did\n"
+    expect not (quit.stdout + cut.stdout).contains("keeps the note")
   })
 }
 
 test "a seed has to be a number" with scenarios {
-  with_game(() => { expect run_command("--seed x").exit_code == 2 })
+  with_game(() => { expect run_command("--seed x Ann Bo").exit_code == 2 })
 }

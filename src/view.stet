@@ -1,18 +1,128 @@
-// Puts the game into words.
+// Puts the game into words. `names` has each player's name, by seat.
 import unicode
-import ./town { Resident, Town }
+import ./auction { Auction, Bid, Refusal, pass }
+import ./day { Coins, Day, Seat, commission }
+import ./town { Resident, Town, note_value }
 
-// Shows the unpaid debts, with a row for each debtor.
-pub fn ledger(town: Town) -> Text {
+const journey_names_per_line = 8
+
+pub fn help() -> Text {
+  """
+    Everyone in town owes somebody, and there's one £{note_value} note to pay with.
+    First bid for claims on the debts. Each time the note passes along a debt, it
+    pays off £{note_value} and the claim's owner collects {commission} coins. Then take turns
+    choosing whom the holder pays. The day ends when the note reaches someone who
+    owes nothing, and the claims that are left are worthless. The most coins wins.
+    Type a number or "pass" to bid, and a name or its initial to steer the note.
+    You can also type "ledger", "help" or "quit".
+    """
+}
+
+fn coins(amount: Int) -> Text { amount.with_noun("coin", "coins") }
+
+fn lines(rows: [List<Text>], alignments: [unicode.Align] = []) -> Text {
+  unicode.format_table(rows, alignments).trim_end()
+}
+
+// Shows the unpaid debts, with a row for each debtor, and the owners of the claims sold so far.
+pub fn ledger(town: Town, owners: [Seat], names: [Text]) -> Text {
   var rows = List<List<Text>>()
   for resident in Resident.all {
-    unpaid = town.debts.filter(debt => debt.debtor == resident and debt.owed > 0)
-    marker = if resident == town.holder { "  £" } else { "" }
+    var unpaid = List<Text>()
+    for at, debt in town.debts {
+      if debt.debtor != resident or debt.owed == 0 { continue }
+      owner = if owners.get(at) is some(seat) { " ({names[seat]})" } else { "" }
+      unpaid.push("{debt.creditor.title} £{debt.owed}{owner}")
+    }
+
+    marker = if resident == town.holder { "£" } else { "" }
     var row: List<Text> = [marker, resident.title]
-    row.push(if unpaid.is_empty() { "owes nothing" } else { "owes" })
-    for debt in unpaid { row.push("{debt.creditor.title} £{debt.owed}") }
-    rows.push(row)
+    row.push(if unpaid.is_empty() { "is clear" } else { "owes" })
+    rows.push(row + unpaid)
   }
 
-  unicode.format_table(rows, []).trim_end()
+  "{lines(rows)}\nThe {town.holder.title} has the note."
+}
+
+pub fn purses(amounts: [Coins], names: [Text]) -> Text {
+  "Coins: " + List.filled_by(names.size, seat => "{names[seat]} {amounts[seat]}").join(", ")
+}
+
+pub fn lot(town: Town, number: Int) -> Text {
+  debt = town.debts[number]
+  "Lot {number + 1} of {town.debts.size}: the {debt.debtor.title} owes the {debt.creditor.title}"
+    + " £{debt.owed}, which could earn {coins(debt.owed / note_value * commission)}."
+}
+
+pub fn bid_question(auction: Auction, name: Str) -> Text {
+  purse = auction.purses[auction.bidder()]
+  "{name}, you have {coins(purse)}. Bid {auction.best.amount + 1} or more, or pass?"
+}
+
+pub fn refusal(reason: Refusal) -> Text {
+  match reason {
+    :too_low(to_beat) => "You have to bid more than {to_beat}."
+    :too_dear(purse) => "You only have {coins(purse)}."
+  }
+}
+
+pub fn bid(name: Str, amount: Coins) -> Text {
+  if amount == pass { "  {name} passes." } else { "  {name} bids {amount}." }
+}
+
+pub fn sale(won: Bid, names: [Text]) -> Text {
+  if won.amount == 0 { return "  No bids, so it goes free to {names[won.seat]}." }
+  "  Sold to {names[won.seat]} for {coins(won.amount)}."
+}
+
+// Lists the holder's creditors, and where the note could go from each.
+pub fn steer_question(day: Day, names: [Text]) -> Text {
+  var rows = List<List<Text>>()
+  for at in day.town.payable() {
+    debt = day.town.debts[at]
+    var after = copy day.town
+    after.pay(at) catch _ { panic("the debt is payable") }
+    onward = after.payable().map(next => {
+      "{after.debts[next].creditor.title} ({names[day.owners[next]]})"
+    })
+
+    outlook = if onward.is_empty() { "a dead end" } else { "then on to {onward.join(" or ")}" }
+    rows.push(["", debt.creditor.title, "£{debt.owed} ({names[day.owners[at]]})", outlook])
+  }
+
+  "{names[day.turn]}, whom should the {day.town.holder.title} pay?\n{lines(rows)}"
+}
+
+// Tells of the latest payment, which was made along this debt.
+pub fn payment(day: Day, paid: Int, names: [Text]) -> Text {
+  debt = day.town.debts[paid]
+  left = if debt.owed == 0 { "paid off" } else { "£{debt.owed} to go" }
+  "{"{day.journey.size}".pad_start(3)}. The {debt.debtor.title} pays the {debt.creditor.title}"
+    + " ({left}). {names[day.owners[paid]]} collects {commission}."
+}
+
+pub fn route(stops: [Resident]) -> Text { stops.map(stop => stop.title).join(" → ") }
+
+pub fn dusk(day: Day) -> Text {
+  stops = day.journey.map(debt => day.town.debts[debt].debtor) + [day.town.holder]
+  journey = stops.chunks(journey_names_per_line).map(part => route(part)).join(" →\n  ")
+  cleared = day.journey.size * note_value
+  left = day.town.debts.sum(debt => Int(debt.owed))
+  """
+    The {day.town.holder.title} owes nothing and keeps the note. Its journey today:
+      {journey}
+    One £{note_value} note paid off £{cleared} of the town's £{cleared + left} of debt.
+    """
+}
+
+// Accounts for the day, given what each player had at dawn.
+pub fn accounts(dawn: [Coins], auction: Auction, day: Day, names: [Text]) -> Text {
+  var rows: List<List<Text>> = [["", "", "at dawn", "spent", "collected", "at dusk"]]
+  for seat, name in names {
+    spent = dawn[seat] - auction.purses[seat]
+    collected = day.purses[seat] - auction.purses[seat]
+    rows.push(["", name, "{dawn[seat]}", "{spent}", "{collected}", "{day.purses[seat]}"])
+  }
+
+  lines(rows, [:left, :left, :right, :right, :right, :right])
 }

@@ -2,5 +2,5 @@
 # Tries the built program, $PROGRAM. It runs in an empty folder.
 set -eu
 
-"$PROGRAM" --seed 7 > out
+echo quit | "$PROGRAM" --seed 7 Ann Bo > out
 grep -q 'Baker  *owes' out

@@ -1,0 +1,110 @@
+// Plays the game at the terminal.
+import io
+import system
+import ./answer
+import ./auction { Auction }
+import ./day { Coins, Day, Seat }
+import ./town { Town }
+import ./view
+
+// Why a game stopped before its end.
+pub type Stop = quit | input_ended
+
+// Asks until the player types something other than a request for information, and returns that.
+fn ask(question: Str, ledger: Str) -> Text {
+  loop {
+    Console.print(question)
+    typed = io.read_stdin_line(system.no_limit) else fail Stop.input_ended
+    line = typed.utf8_lossy().trim().lower_ascii()
+    if line == "quit" { fail Stop.quit }
+    if answer.abbreviates(line, "ledger") {
+      Console.print(ledger)
+    } else if answer.abbreviates(line, "help") or line == "?" {
+      Console.print(view.help())
+    } else {
+      return line
+    }
+  }
+}
+
+fn overview(town: Town, owners: [Seat], purses: [Coins], names: [Text]) -> Text {
+  "{view.ledger(town, owners, names)} {view.purses(purses, names)}."
+}
+
+fn ask_for_bid(auction: Auction, town: Town, names: [Text]) -> Coins {
+  claim if succeeds { auction.refusal(result) is none }
+
+  question = view.bid_question(auction, names[auction.bidder()])
+  loop {
+    line = ask(question, overview(town, auction.owners, auction.purses, names))
+    amount = answer.bid(line) else {
+      Console.print("Type a number of coins that you can afford, or \"pass\".")
+      continue
+    }
+
+    reason = auction.refusal(amount) else return amount
+    Console.print(view.refusal(reason))
+  }
+}
+
+fn ask_for_payment(day: Day, names: [Text]) -> Int {
+  claim if succeeds { day.town.can_pay(result) }
+
+  town = day.town
+  loop {
+    line = ask(view.steer_question(day, names), overview(town, day.owners, day.purses, names))
+    creditor = answer.resident(line) else {
+      Console.print("Type a creditor's name, or its first letter.")
+      continue
+    }
+
+    for debt in town.payable() {
+      if town.debts[debt].creditor == creditor { return debt }
+    }
+
+    Console.print("The {town.holder.title} owes the {creditor.title} nothing.")
+  }
+}
+
+fn sell_claims(edit auction: Auction, town: Town, names: [Text]) {
+  while auction.lot() < town.debts.size {
+    Console.print("\n{view.lot(town, auction.lot())}")
+    loop {
+      name = names[auction.bidder()]
+      amount = ask_for_bid(auction, town, names)
+      sale = auction.bid(amount) catch _ { panic("the bid was checked") }
+      Console.print(view.bid(name, amount))
+      if sale is some(won) {
+        Console.print(view.sale(won, names))
+        break
+      }
+    }
+  }
+}
+
+fn pass_the_note(edit day: Day, names: [Text]) {
+  // Unless a player leaves, the day goes on for as long as the holder has someone to pay.
+  claim if succeeds { day.is_over() }
+
+  while not day.is_over() {
+    debt = day.forced_payment() else ask_for_payment(day, names)
+    day.pay(debt) catch _ { panic("the payment was checked") }
+    Console.print(view.payment(day, debt, names))
+  }
+}
+
+// Plays from dawn to dusk, and returns the purses. The `first` seat opens the bidding and steers
+// first.
+pub fn one_day(town: Town, purses: [Coins], first: Seat, names: [Text]) -> List<Coins> {
+  Console.print(overview(town, [], purses, names))
+  var auction = Auction(purses, first)
+  sell_claims(edit auction, town, names)
+
+  var day = Day(town, auction.owners, auction.purses, first)
+  Console.print("\nThe claims are sold, and the note sets out.")
+  Console.print("{overview(town, day.owners, day.purses, names)}\n")
+  pass_the_note(edit day, names)
+
+  Console.print("\n{view.dusk(day)}\n\n{view.accounts(purses, auction, day, names)}")
+  day.purses
+}
