@@ -1,0 +1,63 @@
+import random
+import ./deal
+import ./town { Debt, Town }
+
+fn owes(debtor: Resident, creditor: Resident) -> Debt { Debt { debtor, creditor, owed: 20 } }
+
+// The Baker can pay the Miller, which ends the day, or send the note round a loop first.
+fn fork(owners: List<Seat>) -> Day {
+  debts: List<Debt> = [
+    owes(:baker, :miller),
+    owes(:baker, :smith),
+    owes(:smith, :tailor),
+    owes(:tailor, :baker),
+  ]
+  Day(Town(debts, :baker), owners, purses: [0, 0], turn: 0)
+}
+
+test "a broker takes a loop that it profits from, even by way of a rival's claim" {
+  expect each(Broker.all).steer(fork([0, 1, 0, 0]))
+    == Plan { debt: 1, aim: :circuit([:baker, :smith, :tailor, :baker]) }
+}
+
+test "a broker takes a dead end to keep a rival from a loop" {
+  expect each(Broker.all).steer(fork([1, 0, 1, 1])) == Plan { debt: 0, aim: :dead_end(:miller) }
+}
+
+test "foresight sees what a rival would do with the note" {
+  // Seat 0 collects if the Baker pays the Smith, but seat 1 then steers along three of its own.
+  debts: List<Debt> = [
+    owes(:baker, :miller),
+    owes(:baker, :smith),
+    owes(:smith, :miller),
+    owes(:smith, :tailor),
+    owes(:tailor, :grocer),
+    owes(:grocer, :miller),
+  ]
+  day = Day(Town(debts, :baker), owners: [1, 0, 0, 1, 1, 1], purses: [0, 0], turn: 0)
+  expect Broker.pip.steer(day).debt == 1
+  expect each(Broker.quill, Broker.sable).steer(day).debt == 0
+}
+
+test "a broker's moves are legal, and a loop that it names is really there" (
+  seed: Int,
+  broker: Broker,
+) {
+  var rng = random.new(seed)
+  town = deal.town_at_dawn(edit rng)
+  var day = Day(town, List.filled_by(12, _ => Seat(rng.below(3))), [0, 0, 0], 0)
+  while not day.is_over() {
+    plan = broker.steer(day)
+    if plan.aim is some(:circuit(stops)) {
+      expect stops.first() == day.town.holder and stops.last() == day.town.holder
+      expect stops[1] == day.town.debts[plan.debt].creditor
+      for at in 1..stops.size {
+        expect day.town.debts.any(debt => {
+          debt.debtor == stops[at - 1] and debt.creditor == stops[at] and debt.owed > 0
+        })
+      }
+    }
+
+    day.pay(plan.debt)
+  }
+}
