@@ -1,13 +1,19 @@
 // The computer players. They try their ideas out on copies of the day, under its own rules.
-import ./day { Day, Seat }
-import ./town { Resident }
+import random
+import ./auction { Auction, pass }
+import ./day { Coins, Day, Seat }
+import ./town { Resident, Town }
 
-// `foresight` is how many choices a broker looks ahead, counting everyone's.
-pub table Broker | title: Str | foresight: Size {
-  pip            | "Pip"      | 1
-  quill          | "Quill"    | 3
-  sable          | "Sable"    | 6
+// `foresight` is how many choices a broker looks ahead, counting everyone's. `nerve` is the
+// percentage of a claim's worth that it bids when others have yet to speak.
+pub table Broker | title: Str | foresight: Size | nerve: Size {
+  pip            | "Pip"      | 1               | 95
+  quill          | "Quill"    | 3               | 60
+  sable          | "Sable"    | 6               | 80
 }
+
+// How many ways a broker imagines the rest of the auction going, when it values a claim.
+const guesses = 12
 
 // A dead end that's more payments away than this is too uncertain to be worth announcing.
 const nearby = 4
@@ -24,6 +30,51 @@ pub fn Broker.steer(self, day: Day) -> Plan {
 
   (debt, future) = best_choice(day, @foresight)
   Plan { debt, aim: aim_of(day, future) }
+}
+
+// Bids or passes for the auction's next bidder. The `first` seat will steer first.
+pub fn Broker.bid(self, auction: Auction, town: Town, first: Seat, edit rng: random.Rng) -> Coins {
+  claim auction.refusal(result) is none
+
+  worth = @worth_of_lot(auction, town, first, edit rng)
+  limit = min(worth, auction.purses[auction.bidder()])
+  if limit <= auction.best.amount { return pass }
+
+  least = auction.best.amount + 1
+  if auction.is_last_word() { least } else { (worth * @nerve / 100).clamp(least, limit) }
+}
+
+// Plays the day out with the claim and without it, and returns the price that would cancel the
+// difference.
+fn Broker.worth_of_lot(
+  self,
+  auction: Auction,
+  town: Town,
+  first: Seat,
+  edit rng: random.Rng,
+) -> Int {
+  seat = auction.bidder()
+  seats = auction.purses.size
+  var gain = 0
+  for _ in 0..guesses {
+    var owners = copy auction.owners
+    while owners.size < town.debts.size { owners.push(rng.below(seats)) }
+
+    owners[auction.lot()] = seat
+    gain += lead(@play_out(Day(town, owners, auction.purses, first)), seat)
+
+    rival = (seat + 1 + rng.below(seats - 1)) % seats
+    owners[auction.lot()] = if auction.best.amount > 0 { auction.best.seat } else { rival }
+    gain -= lead(@play_out(Day(town, owners, auction.purses, first)), seat)
+  }
+
+  // A coin that the broker pays in place of a rival costs it one of lead for each seat.
+  gain / (guesses * seats)
+}
+
+fn Broker.play_out(self, take day: Day) -> Day {
+  while not day.is_over() { day = foresee(day, @foresight) }
+  day
 }
 
 // How far a seat is ahead of the others, added up over all of them.

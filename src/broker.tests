@@ -1,6 +1,5 @@
-import random
 import ./deal
-import ./town { Debt, Town }
+import ./town { Debt }
 
 fn owes(debtor: Resident, creditor: Resident) -> Debt { Debt { debtor, creditor, owed: 20 } }
 
@@ -60,4 +59,54 @@ test "a broker's moves are legal, and a loop that it names is really there" (
 
     day.pay(plan.debt)
   }
+}
+
+// The note goes from the Baker to the Smith twice, and never gets to the Miller.
+fn shuttle() -> Town {
+  twice = Debt { debtor: :baker, creditor: :smith, owed: 40 }
+  Town([twice, owes(:smith, :baker), owes(:miller, :baker)], :baker)
+}
+
+// Returns the broker's answer after these bids, at a table of two.
+fn answer_to(broker: Broker, bids: [Coins], purse: Coins = 50) -> Coins {
+  var auction = Auction([50, purse], 0), rng = random.new(1)
+  for amount in bids { _ = auction.bid(amount) }
+  broker.bid(auction, shuttle(), 0, edit rng)
+}
+
+test "with the last word, a broker bids just enough, up to the claim's worth and its own purse" {
+  broker = each(Broker.all)
+  expect answer_to(broker, [pass]) == 1
+  expect answer_to(broker, [19]) == 20
+  expect answer_to(broker, [20]) == pass
+  expect answer_to(broker, [5], purse: 5) == pass
+}
+
+test "a broker that speaks first leaves itself a profit" {
+  expect Broker.all.map(broker => Int(answer_to(broker, []))) == [19, 12, 16]
+}
+
+test "a broker won't pay for a debt that the note can't reach" {
+  expect answer_to(each(Broker.all), [pass, pass, pass, pass]) == pass
+}
+
+// Returns each broker's coins after a day on which they had 50 each.
+fn contest(brokers: [Broker], seed: Int) -> List<Coins> {
+  var rng = random.new(seed)
+  town = deal.town_at_dawn(edit rng)
+  first = seed % brokers.size
+  var auction = Auction(List.filled(brokers.size, Coins(50)), first)
+  while auction.lot() < town.debts.size {
+    _ = auction.bid(brokers[auction.bidder()].bid(auction, town, first, edit rng))
+  }
+
+  var day = Day(town, auction.owners, auction.purses, first)
+  while not day.is_over() { day.pay(brokers[day.turn].steer(day).debt) }
+  day.purses
+}
+
+test "over many days, the broker that looks furthest makes the most" {
+  days = List.filled_by(60, seed => contest(Broker.all, seed))
+  totals = List.filled_by(3, seat => days.sum(purses => Int(purses[seat])))
+  expect totals[0] < totals[1] < totals[2]
 }
