@@ -61,18 +61,19 @@ fn Broker.worth_of_lot(
     while owners.size < town.debts.size { owners.push(rng.below(seats)) }
 
     owners[auction.lot()] = seat
-    gain += lead(@play_out(Day(town, owners, auction.purses, first)), seat)
+    gain += lead(@play_out(town, owners, auction.purses, first), seat)
 
     rival = (seat + 1 + rng.below(seats - 1)) % seats
     owners[auction.lot()] = if auction.best.amount > 0 { auction.best.seat } else { rival }
-    gain -= lead(@play_out(Day(town, owners, auction.purses, first)), seat)
+    gain -= lead(@play_out(town, owners, auction.purses, first), seat)
   }
 
   // A coin that the broker pays in place of a rival costs it one of lead for each seat.
   gain / (guesses * seats)
 }
 
-fn Broker.play_out(self, take day: Day) -> Day {
+fn Broker.play_out(self, town: Town, owners: [Seat], purses: [Coins], first: Seat) -> Day {
+  var day = Day(town, owners, purses, first)
   while not day.is_over() { day = foresee(day, @foresight) }
   day
 }

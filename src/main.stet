@@ -4,25 +4,34 @@ import random
 import ./day { Coins }
 import ./deal
 import ./play
+import ./players
 import ./view
 
 const starting_purse: Coins = 50
 
 // One Banknote in Town: buy claims on the town's debts, and steer its only banknote through them.
 data Options {
-  players: List<Text>,
-  seed: Int?,  // deal the same towns as another game with this seed
-} where players.size >= 2, "name at least two players"
+  players: List<Text>,  // people's names, or the brokers Pip (easy), Quill and Sable (hard)
+  seed: Int?,           // deal the same towns as another game with this seed
+}
 
 Options is cli.Cli { players as "PLAYER" }
 
 fn main() -> u8 {
   options = cli.read<Options>("banknote") catch e { return cli.report(e) }
+  seated = players.seat(options.players) catch e {
+    return match e {
+      :unprintable => io.report(2, "banknote: a name can't be blank or have control characters")
+      :repeated(name) => io.report(2, "banknote: two players are called {name}")
+    }
+  }
+
   seed = options.seed else Random.below(1_000_000)
   var rng = random.new(seed)
   Console.print("ONE BANKNOTE IN TOWN (seed {seed})\n{view.help()}\n")
-  purses = List.filled(options.players.size, starting_purse)
-  _ = play.one_day(deal.town_at_dawn(edit rng), purses, 0, options.players) catch e {
+  purses = List.filled(seated.size, starting_purse)
+  town = deal.town_at_dawn(edit rng)
+  _ = play.one_day(town, purses, 0, seated, edit rng) catch e {
     return match e {
       play.Stop(:quit) => {
         Console.print("You leave town with the game unfinished.")

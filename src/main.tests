@@ -75,6 +75,26 @@ test "a game that's left unfinished doesn't end the day" with scenarios {
   })
 }
 
-test "a seed has to be a number" with scenarios {
-  with_game(() => { expect run_command("--seed x Ann Bo").exit_code == 2 })
+test "someone who can't afford to raise isn't asked to" with scenarios {
+  with_game(() => {
+    expect ann_and_bo("50\nquit\n").stdout.contains("  Ann bids 50.\n  Bo passes.\n")
+  })
+}
+
+test "brokers play a game by themselves, and the same one for the same seed" with scenarios {
+  with_game(() => {
+    game = run_command("--seed 7 pip quill sable")
+    expect game.exit_code == 0 and game.stdout.contains("keeps the note")
+    expect game.stdout.contains("spots a profitable loop")
+    expect game.stdout.contains("makes for a dead end")
+    expect run_command("--seed 7 pip quill sable") == game
+  })
+}
+
+test "a bad command line is refused" with scenarios {
+  with_game(() => {
+    expect run_command("--seed x Ann Bo").exit_code == 2
+    expect run_command("Ann Ann")
+      == CommandResult { exit_code: 2, stderr: "banknote: two players are called Ann\n" }
+  })
 }

@@ -1,9 +1,11 @@
 // Plays the game at the terminal.
 import io
+import random
 import system
 import ./answer
-import ./auction { Auction }
+import ./auction { Auction, pass }
 import ./day { Coins, Day, Seat }
+import ./players { Player }
 import ./town { Town }
 import ./view
 
@@ -66,44 +68,91 @@ fn ask_for_payment(day: Day, names: [Text]) -> Int {
   }
 }
 
-fn sell_claims(edit auction: Auction, town: Town, names: [Text]) {
+fn names_of(players: [Player]) -> List<Text> { players.map(player => player.name) }
+
+fn next_bid(
+  auction: Auction,
+  town: Town,
+  first: Seat,
+  players: [Player],
+  edit rng: random.Rng,
+) -> Coins {
+  claim if succeeds { auction.refusal(result) is none }
+
+  seat = auction.bidder()
+  if players[seat].broker is some(broker) { return broker.bid(auction, town, first, edit rng) }
+
+  // There's no point in asking someone who can't afford to raise.
+  if auction.purses[seat] <= auction.best.amount { return pass }
+  ask_for_bid(auction, town, names_of(players))
+}
+
+fn sell_claims(
+  town: Town,
+  purses: [Coins],
+  first: Seat,
+  players: [Player],
+  edit rng: random.Rng,
+) -> Auction {
+  var auction = Auction(purses, first)
   while auction.lot() < town.debts.size {
     Console.print("\n{view.lot(town, auction.lot())}")
     loop {
-      name = names[auction.bidder()]
-      amount = ask_for_bid(auction, town, names)
+      name = players[auction.bidder()].name
+      amount = next_bid(auction, town, first, players, edit rng)
       sale = auction.bid(amount) catch _ { panic("the bid was checked") }
       Console.print(view.bid(name, amount))
       if sale is some(won) {
-        Console.print(view.sale(won, names))
+        Console.print(view.sale(won, names_of(players)))
         break
       }
     }
   }
+
+  auction
 }
 
-fn pass_the_note(edit day: Day, names: [Text]) {
+fn next_payment(day: Day, players: [Player]) -> Int {
+  require not day.is_over()
+  claim if succeeds { day.town.can_pay(result) }
+
+  if day.forced_payment() is some(debt) { return debt }
+  player = players[day.turn]
+  broker = player.broker else return ask_for_payment(day, names_of(players))
+  plan = broker.steer(day)
+  Console.print(view.plan(plan, day.town, player.name))
+  plan.debt
+}
+
+fn pass_the_note(edit day: Day, players: [Player]) {
   // Unless a player leaves, the day goes on for as long as the holder has someone to pay.
   claim if succeeds { day.is_over() }
 
   while not day.is_over() {
-    debt = day.forced_payment() else ask_for_payment(day, names)
+    debt = next_payment(day, players)
     day.pay(debt) catch _ { panic("the payment was checked") }
-    Console.print(view.payment(day, debt, names))
+    Console.print(view.payment(day, debt, names_of(players)))
   }
 }
 
 // Plays from dawn to dusk, and returns the purses. The `first` seat opens the bidding and steers
 // first.
-pub fn one_day(town: Town, purses: [Coins], first: Seat, names: [Text]) -> List<Coins> {
+pub fn one_day(
+  town: Town,
+  purses: [Coins],
+  first: Seat,
+  players: [Player],
+  edit rng: random.Rng,
+) -> List<Coins> {
+  names = names_of(players)
   Console.print(overview(town, [], purses, names))
-  var auction = Auction(purses, first)
-  sell_claims(edit auction, town, names)
+  Console.print("{names[first]} opens the bidding, and will steer first.")
+  auction = sell_claims(town, purses, first, players, edit rng)
 
   var day = Day(town, auction.owners, auction.purses, first)
   Console.print("\nThe claims are sold, and the note sets out.")
   Console.print("{overview(town, day.owners, day.purses, names)}\n")
-  pass_the_note(edit day, names)
+  pass_the_note(edit day, players)
 
   Console.print("\n{view.dusk(day)}\n\n{view.accounts(purses, auction, day, names)}")
   day.purses

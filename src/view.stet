@@ -1,6 +1,7 @@
 // Puts the game into words. `names` has each player's name, by seat.
 import unicode
 import ./auction { Auction, Bid, Refusal, pass }
+import ./broker { Plan }
 import ./day { Coins, Day, Seat, commission }
 import ./town { Resident, Town, note_value }
 
@@ -93,6 +94,14 @@ pub fn steer_question(day: Day, names: [Text]) -> Text {
   "{names[day.turn]}, whom should the {day.town.holder.title} pay?\n{lines(rows)}"
 }
 
+pub fn plan(chosen: Plan, town: Town, name: Str) -> Text {
+  match chosen.aim {
+    some(:circuit(stops)) => "{name} spots a profitable loop: {route(stops)}."
+    some(:dead_end(resident)) => "{name} makes for a dead end at the {resident.title}'s door."
+    none => "{name} sends the note to the {town.debts[chosen.debt].creditor.title}."
+  }
+}
+
 // Tells of the latest payment, which was made along this debt.
 pub fn payment(day: Day, paid: Int, names: [Text]) -> Text {
   debt = day.town.debts[paid]
@@ -101,7 +110,7 @@ pub fn payment(day: Day, paid: Int, names: [Text]) -> Text {
     + " ({left}). {names[day.owners[paid]]} collects {commission}."
 }
 
-pub fn route(stops: [Resident]) -> Text { stops.map(stop => stop.title).join(" → ") }
+fn route(stops: [Resident]) -> Text { stops.map(stop => stop.title).join(" → ") }
 
 pub fn dusk(day: Day) -> Text {
   stops = day.journey.map(debt => day.town.debts[debt].debtor) + [day.town.holder]
