@@ -1,18 +1,14 @@
 import cli
 import io
-import random
-import ./day { Coins }
-import ./deal
+import ./game
 import ./play
 import ./players
-import ./view
-
-const starting_purse: Coins = 50
 
 // One Banknote in Town: buy claims on the town's debts, and steer its only banknote through them.
 data Options {
-  players: List<Text>,  // people's names, or the brokers Pip (easy), Quill and Sable (hard)
-  seed: Int?,           // deal the same towns as another game with this seed
+  players: List<Text>,      // people's names, or the brokers Pip (easy), Quill and Sable (hard)
+  days: game.DayCount = 3,  // how many days to play
+  seed: Int?,               // deal the same towns as another game with this seed
 }
 
 Options is cli.Cli { players as "PLAYER" }
@@ -27,11 +23,7 @@ fn main() -> u8 {
   }
 
   seed = options.seed else Random.below(1_000_000)
-  var rng = random.new(seed)
-  Console.print("ONE BANKNOTE IN TOWN (seed {seed})\n{view.help()}\n")
-  purses = List.filled(seated.size, starting_purse)
-  town = deal.town_at_dawn(edit rng)
-  _ = play.one_day(town, purses, 0, seated, edit rng) catch e {
+  game.run(seated, options.days, seed) catch e {
     return match e {
       play.Stop(:quit) => {
         Console.print("You leave town with the game unfinished.")

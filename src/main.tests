@@ -8,7 +8,7 @@ fn with_game(scene: fn()) { scenarios.run(main, autostart: false, scene) }
 //   Doctor: Miller £40                            Smith:  Farmer £20, Tailor £20
 //   Farmer: Grocer £40                            Tailor: Baker £40, Doctor £40
 //   Grocer: Baker £20, Tailor £40
-fn ann_and_bo(input: Str) -> CommandResult { run_command("--seed 7 Ann Bo", input: input) }
+fn ann_and_bo(input: Str) -> CommandResult { run_command("--seed 7 --days 1 Ann Bo", input: input) }
 
 // Bo outbids Ann for the first lot, and the others go free: Bo opens the even ones.
 const bids = "3\n5\n" + "pass\n".repeat(22)
@@ -17,6 +17,7 @@ test "two people play a day" with scenarios {
   with_game(() => {
     game = ann_and_bo(bids + "Tailor\nd\nmiller\n")
     expect game.exit_code == 0 and game.stderr == ""
+    expect game.stdout.ends_with("\nBo wins with 95 coins.\n")
     expect game.stdout.contains("  Ann bids 3.\nBo, you have 50 coins. Bid 4 or more, or pass?\n")
     expect game.stdout.contains("  Bo bids 5.\n  Sold to Bo for 5 coins.\n")
     expect game.stdout.contains("""
@@ -91,9 +92,19 @@ test "brokers play a game by themselves, and the same one for the same seed" wit
   })
 }
 
+test "purses carry over to the next day, when the next seat goes first" with scenarios {
+  with_game(() => {
+    shown = run_command("--seed 7 --days 2 Ann Bo", input: bids + "t\nd\nm\nquit\n").stdout
+    (_, some(second_day)) = shown.cut_text("=== Day 2 of 2 ===") else panic("there's no second day")
+    expect second_day.contains("Coins: Ann 50, Bo 95.\nBo opens the bidding, and will steer first.")
+    expect not shown.contains("wins with")
+  })
+}
+
 test "a bad command line is refused" with scenarios {
   with_game(() => {
     expect run_command("--seed x Ann Bo").exit_code == 2
+    expect run_command("--days 0").exit_code == 2
     expect run_command("Ann Ann")
       == CommandResult { exit_code: 2, stderr: "banknote: two players are called Ann\n" }
   })

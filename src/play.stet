@@ -1,11 +1,11 @@
-// Plays the game at the terminal.
+// Plays one day at the terminal.
 import io
 import random
 import system
 import ./answer
 import ./auction { Auction, pass }
 import ./day { Coins, Day, Seat }
-import ./players { Player }
+import ./players { Player, names_of }
 import ./town { Town }
 import ./view
 
@@ -67,8 +67,6 @@ fn ask_for_payment(day: Day, names: [Text]) -> Int {
     Console.print("The {town.holder.title} owes the {creditor.title} nothing.")
   }
 }
-
-fn names_of(players: [Player]) -> List<Text> { players.map(player => player.name) }
 
 fn next_bid(
   auction: Auction,

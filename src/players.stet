@@ -8,6 +8,8 @@ pub type BadName = unprintable | repeated(Text)
 
 const default_name = "Player"
 
+pub fn names_of(players: [Player]) -> List<Text> { players.map(player => player.name) }
+
 fn computer(broker: Broker) -> Player { Player { name: broker.title, broker } }
 
 // Seats the players in the order given. A broker's name seats that broker, and any other a person.
@@ -42,9 +44,9 @@ test "a broker's name seats the broker, however it's capitalized" {
 }
 
 test "nobody plays alone" {
-  expect seat([]).map(player => player.name) == ["Player", "Pip", "Quill"]
-  expect seat(["Ann"]).map(player => player.name) == ["Ann", "Pip", "Quill"]
-  expect Set.of(seat([each(Broker.all).title]).map(player => player.name)).size == 3
+  expect names_of(seat([])) == ["Player", "Pip", "Quill"]
+  expect names_of(seat(["Ann"])) == ["Ann", "Pip", "Quill"]
+  expect Set.of(names_of(seat([each(Broker.all).title]))).size == 3
 }
 
 test "players can be told apart" {

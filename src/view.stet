@@ -135,3 +135,13 @@ pub fn accounts(dawn: [Coins], auction: Auction, day: Day, names: [Text]) -> Tex
 
   lines(rows, [:left, :left, :right, :right, :right, :right])
 }
+
+pub fn verdict(winners: [Seat], amounts: [Coins], names: [Text]) -> Text {
+  who = winners.map(seat => names[seat]).join(" and ")
+  fortune = coins(amounts[winners[0]])
+  if winners.size == 1 {
+    "{who} wins with {fortune}."
+  } else {
+    "{who} share the win with {fortune} each."
+  }
+}
