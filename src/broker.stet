@@ -9,7 +9,7 @@ import ./town { Resident, Town }
 pub table Broker | title: Str | foresight: Size | nerve: Size {
   pip            | "Pip"      | 1               | 95
   quill          | "Quill"    | 3               | 60
-  sable          | "Sable"    | 6               | 80
+  sable          | "Sable"    | 9               | 80
 }
 
 // How many ways a broker imagines the rest of the auction going, when it values a claim.

@@ -5,7 +5,8 @@ import ./town { Debt, Pounds, Resident, Town }
 // With 2, 3, 4 or 6 players, everyone gets to bid last equally often.
 const debt_count = 12
 
-const amounts: List<Pounds> = [20, 20, 40, 40, 60]
+// Smaller debts make for days with too few choices, and larger ones put dead ends out of sight.
+const amounts: List<Pounds> = [20, 40, 60, 60, 80]
 
 pub fn town_at_dawn(edit rng: random.Rng) -> Town {
   var residents = copy Resident.all

@@ -4,10 +4,10 @@ import server/scenarios { CommandResult, run_command }
 fn with_game(scene: fn()) { scenarios.run(main, autostart: false, scene) }
 
 // Seed 7's first town has the note with the Smith, and these debts:
-//   Baker:  Miller £40, Smith £60, Tailor £60     Miller: Baker £20
-//   Doctor: Miller £40                            Smith:  Farmer £20, Tailor £20
-//   Farmer: Grocer £40                            Tailor: Baker £40, Doctor £40
-//   Grocer: Baker £20, Tailor £40
+//   Baker:  Miller £60, Smith £80, Tailor £80     Miller: Baker £20
+//   Doctor: Miller £60                            Smith:  Farmer £20, Tailor £20
+//   Farmer: Grocer £60                            Tailor: Baker £60, Doctor £60
+//   Grocer: Baker £40, Tailor £60
 fn ann_and_bo(input: Str) -> CommandResult { run_command("--seed 7 --days 1 Ann Bo", input: input) }
 
 // Bo outbids Ann for the first lot, and the others go free: Bo opens the even ones.
@@ -22,20 +22,20 @@ test "two people play a day" with scenarios {
     expect game.stdout.contains("  Bo bids 5.\n  Sold to Bo for 5 coins.\n")
     expect game.stdout.contains("""
       Bo, whom should the Tailor pay?
-        Baker   £40 (Ann)  then on to Miller (Bo) or Smith (Bo) or Tailor (Ann)
-        Doctor  £40 (Bo)   then on to Miller (Bo)
-        2. The Tailor pays the Doctor (£20 to go). Bo collects 10.
-        3. The Doctor pays the Miller (£20 to go). Bo collects 10.
+        Baker   £60 (Ann)  then on to Miller (Bo) or Smith (Bo) or Tailor (Ann)
+        Doctor  £60 (Bo)   then on to Miller (Bo)
+        2. The Tailor pays the Doctor (£40 to go). Bo collects 10.
+        3. The Doctor pays the Miller (£40 to go). Bo collects 10.
         4. The Miller pays the Baker (paid off). Bo collects 10.
       Ann, whom should the Baker pay?
-        Miller  £40 (Bo)   a dead end
-        Smith   £60 (Bo)   then on to Farmer (Ann)
-        Tailor  £60 (Ann)  then on to Baker (Ann) or Doctor (Bo)
-        5. The Baker pays the Miller (£20 to go). Bo collects 10.
+        Miller  £60 (Bo)   a dead end
+        Smith   £80 (Bo)   then on to Farmer (Ann)
+        Tailor  £80 (Ann)  then on to Baker (Ann) or Doctor (Bo)
+        5. The Baker pays the Miller (£40 to go). Bo collects 10.
 
       The Miller owes nothing and keeps the note. Its journey today:
         Smith → Tailor → Doctor → Miller → Baker → Miller
-      One £20 note paid off £100 of the town's £440 of debt.
+      One £20 note paid off £100 of the town's £620 of debt.
 
              at dawn  spent  collected  at dusk
         Ann       50      0          0       50
@@ -60,7 +60,7 @@ test "a refused move is explained, and costs no coins and no turn" with scenario
 test "the ledger and the rules can be asked for at any question" with scenarios {
   with_game(() => {
     shown = ann_and_bo("3\n5\nledger\nhelp\nquit\n").stdout
-    expect shown.contains("Miller £40 (Bo)  Smith £60")
+    expect shown.contains("Miller £60 (Bo)  Smith £80")
     expect shown.contains("The Smith has the note. Coins: Ann 50, Bo 45.")
     expect shown.count("Everyone in town owes somebody") == 2
   })
