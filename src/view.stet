@@ -19,7 +19,12 @@ pub fn help() -> Text {
     """
 }
 
-fn coins(amount: Int) -> Text { amount.with_noun("coin", "coins") }
+// There are no commas, so that an amount can be typed back as a bid.
+fn coins(amount: Int) -> Text {
+  if amount == 1 { "1 coin" } else { "{amount} coins" }
+}
+
+expect coins(1) == "1 coin" and coins(1234) == "1234 coins"
 
 fn lines(rows: [List<Text>], alignments: [unicode.Align] = []) -> Text {
   unicode.format_table(rows, alignments).trim_end()
