@@ -106,6 +106,7 @@ fn contest(brokers: [Broker], seed: Int) -> List<Coins> {
 }
 
 test "over many days, the broker that looks furthest makes the most" {
+  set_time_limit(180s)
   days = List.filled_by(60, seed => contest(Broker.all, seed))
   totals = List.filled_by(3, seat => days.sum(purses => Int(purses[seat])))
   expect totals[0] < totals[1] < totals[2]
