@@ -73,6 +73,9 @@ pub fn Auction.bid(edit self, amount: Coins) -> Bid? {
     }
   }
 
+  // No bid carries over to the next lot.
+  claim if succeeds and result is not none { @best.amount == 0 and @best.seat == @bidder() }
+
   if @refusal(amount) is some(reason) { fail reason }
   if amount != pass { @best = Bid { seat: @bidder(), amount } }
   if not @is_last_word() {
