@@ -17,3 +17,15 @@
    coins that they don't have.
 6. A move that's refused costs me nothing: no coins and no turn.
 7. Brokers play by the same rules as I do.
+
+## Other rules
+- Debts are £20 to £80. Nobody owes the same creditor two debts, though two may owe each other.
+- The note starts with someone who has more than one creditor.
+- Each day, the next seat opens the first lot and steers first. Each lot is opened by the next seat.
+- A bid of 0 is a pass. Someone who can't afford to raise passes without being asked.
+- A tie for the most coins is a shared win.
+- A seed gives the same towns whoever plays, and the same game if the players and answers are the same.
+- A player who is named alone is joined by two brokers. Names have to differ by more than case.
+- An answer that's blank or makes no sense is asked for again. Only `quit` has to be typed in full.
+- A game that's cut short has no winner. The exit code is 0 after `quit`, 1 if the input ends or
+  can't be read, and 2 for a bad command line.
