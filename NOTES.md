@@ -1,12 +1,7 @@
 # Notes
 
 ## Open questions about the spec
-- **Does a payment erase a whole debt?** The spec says both that it "erases a debt" and that it
-  "reduces that debt by exactly the note's value". Here a debt is a whole number of notes, and a
-  payment erases one note's worth of it, so the note can go round a loop more than once.
-- **May a player steer the note along someone else's claim?** Here yes, and the claim's owner gets
-  the commission. Otherwise the day could stall while the holder still had someone to pay.
-- **Does a payment with no choice in it use up a turn?** Here no, since the turns are for "choosing".
+None.
 
 ## Rules that must always hold
 1. The note only moves along an unpaid debt of whoever holds it.
@@ -17,6 +12,10 @@
    coins that they don't have.
 6. A move that's refused costs me nothing: no coins and no turn.
 7. Brokers play by the same rules as I do.
+8. A debt is a whole number of notes, and a payment erases one note's worth of it. So the note can
+   go round a loop more than once.
+9. A player may steer the note along a rival's claim, and the rival collects.
+10. A choice passes the turn to the next seat. A payment with no choice in it uses no turn.
 
 ## Other rules
 - Debts are £20 to £80. Nobody owes the same creditor two debts, though two may owe each other.
