@@ -1,5 +1,5 @@
 // The part of a day when the note travels: whose turn it is, and who collects each commission.
-import ./town { Town, is_payment }
+import ./town { Town, is_payment, options }
 
 pub const commission = 10  // in coins
 
@@ -45,6 +45,7 @@ pub fn Day.is_over(self) -> Bool {
 
 // Returns the debt that has to be paid next, if the holder has just one creditor left.
 pub fn Day.forced_payment(self) -> Int? {
+  claim (result is not none) == (options(@town) == 1)
   claim if result is some(debt) { @town.can_pay(debt) }
 
   [only] = @town.payable() else return none
@@ -64,6 +65,11 @@ pub fn Day.pay(edit self, debt: Int) {
     every seat, purse in @purses {
       purse == (old @purses)[seat] + (if seat == @owners[debt] { commission } else { 0 })
     }
+  }
+
+  // A choice passes the turn to the next seat, and a forced payment leaves it where it is.
+  claim if succeeds {
+    @turn == if options(old @town) > 1 { (old @turn + 1) % @purses.size } else { old @turn }
   }
 
   was_choice = @forced_payment() is none

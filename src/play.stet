@@ -4,9 +4,10 @@ import random
 import system
 import ./answer
 import ./auction { Auction, pass }
+import ./broker { Broker }
 import ./day { Coins, Day, Seat }
 import ./players { Player, names_of }
-import ./town { Town }
+import ./town { Town, options }
 import ./view
 
 // Why a game stopped before its end.
@@ -111,8 +112,18 @@ fn sell_claims(
 }
 
 fn next_payment(day: Day, players: [Player]) -> Int {
-  require not day.is_over()
+  require not day.is_over() and players.size == day.purses.size
   claim if succeeds { day.town.can_pay(result) }
+
+  // A forced payment is made without asking. A choice is made by the player who has the turn.
+  claim if options(day.town) == 1 { succeeds and ask never called and Broker.steer never called }
+  claim if succeeds and options(day.town) > 1 {
+    match players[day.turn].broker {
+      some(broker) =>
+        ask never called and last Broker.steer(broker, day) returned plan and plan.debt == result
+      none => last ask_for_payment(day) returned result
+    }
+  }
 
   if day.forced_payment() is some(debt) { return debt }
   player = players[day.turn]

@@ -32,12 +32,20 @@ pub fn Town.can_pay(self, debt: Int) -> Bool {
   @debts.get(debt) is some(found) and found.debtor == @holder and found.owed >= note_value
 }
 
+// How many unpaid debts the note's holder has.
+pub spec fn options(town: Town) -> Int {
+  town.debts.count(debt => debt.debtor == town.holder and debt.owed > 0)
+}
+
 // Returns the debts that the note can move along next.
 pub fn Town.payable(self) -> List<Int> {
   claim every debt in result { @can_pay(debt) }
   claim every debt in 0..@debts.size {
     if @can_pay(debt) { result.has(debt) }
   }
+
+  claim every at in 1..result.size { result[at - 1] < result[at] }
+  claim result.size == options(self)
 
   var found = List<Int>()
   for debt in 0..@debts.size {
