@@ -3,7 +3,7 @@ import io
 import random
 import system
 import ./answer
-import ./auction { Auction, pass }
+import ./auction { Auction, Start, pass }
 import ./broker { Broker }
 import ./day { Coins, Day, Seat }
 import ./players { Player, names_of }
@@ -93,6 +93,11 @@ fn sell_claims(
   players: [Player],
   edit rng: random.Rng,
 ) -> Auction {
+  // The auction starts with the purses at dawn, and sells every claim.
+  claim if succeeds {
+    result.start == Start { purses, opener: first } and result.owners.size == town.debts.size
+  }
+
   var auction = Auction(purses, first)
   while auction.lot() < town.debts.size {
     Console.print("\n{view.lot(town, auction.lot())}")
