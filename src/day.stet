@@ -1,10 +1,13 @@
 // The part of a day when the note travels: whose turn it is, and who collects each commission.
-import ./town { Town, is_payment, options }
+import ./town { Town, is_payment, note_value, options }
 
 pub const commission = 10  // in coins
 
 pub type Seat = Int where it >= 0
 pub type Coins = Int where it >= 0
+
+// How things stood when the note set out.
+pub data Outset { town: Town, purses: List<Coins>, turn: Seat }
 
 pub type Day {
   pub readonly town: Town,
@@ -12,6 +15,8 @@ pub type Day {
   pub readonly purses: List<Coins>,
   pub readonly turn: Seat,               // who makes the next choice
   pub readonly journey: List<Int> = [],  // the debt of each payment so far
+
+  pub readonly outset: ProofOnly<Outset>,
 }
   claim @owners.size == @town.debts.size and @turn < @purses.size
   claim every owner in @owners { owner < @purses.size }
@@ -22,6 +27,24 @@ pub type Day {
     @town.debts[@journey[at - 1]].creditor == @town.debts[@journey[at]].debtor
   }
   claim if @journey.last() is some(debt) { @town.debts[debt].creditor == @town.holder }
+  claim @outset.town.holder
+    == if @journey.first() is some(debt) { @town.debts[debt].debtor } else { @town.holder }
+
+  // The journey accounts for every change to a debt or a purse.
+  claim @outset.town.debts.size == @town.debts.size and @outset.purses.size == @purses.size
+  claim every at, was in @outset.town.debts {
+    @town.debts[at].debtor == was.debtor
+      and @town.debts[at].creditor == was.creditor
+      and @town.debts[at].owed == was.owed - note_value * @journey.count(debt => debt == at)
+  }
+  claim every seat, purse in @purses {
+    purse == @outset.purses[seat] + collected(@journey, @owners, seat)
+  }
+
+// One commission for each payment that went along a claim of this seat's.
+pub spec fn collected(journey: [Int], owners: [Seat], seat: Int) -> Int {
+  commission * journey.count(debt => owners.get(debt) == seat)
+}
 
 pub fn Day.new(
   take town: Town,
@@ -31,8 +54,12 @@ pub fn Day.new(
 ) -> Day {
   require owners.size == town.debts.size and turn < purses.size
   require owners.all(owner => owner < purses.size)
+  claim result.town == town and result.owners == owners and result.purses == purses
+  claim result.turn == turn and result.journey.is_empty()
+  claim result.outset == Outset { town, purses, turn }
 
-  Day { town, owners, purses, turn }
+  spec outset = Outset { town, purses, turn }
+  Day { town, owners, purses, turn, outset: proof_only(outset) }
 }
 
 pub fn Day.is_over(self) -> Bool {
@@ -60,7 +87,7 @@ pub fn Day.pay(edit self, debt: Int) {
   }
 
   // The claim's owner gets one commission, whoever steered, and no other purse changes.
-  claim @owners == old @owners and @purses.size == old @purses.size
+  claim @owners == old @owners and @purses.size == old @purses.size and @outset == old @outset
   claim if succeeds {
     every seat, purse in @purses {
       purse == (old @purses)[seat] + (if seat == @owners[debt] { commission } else { 0 })

@@ -3,9 +3,9 @@ import io
 import random
 import system
 import ./answer
-import ./auction { Auction, Start, pass }
+import ./auction { Auction, Start, pass, spent }
 import ./broker { Broker }
-import ./day { Coins, Day, Seat }
+import ./day { Coins, Day, Seat, collected }
 import ./players { Player, names_of }
 import ./town { Town, options }
 import ./view
@@ -141,6 +141,7 @@ fn next_payment(day: Day, players: [Player]) -> Int {
 fn pass_the_note(edit day: Day, players: [Player]) {
   // Unless a player leaves, the day goes on for as long as the holder has someone to pay.
   claim if succeeds { day.is_over() }
+  claim day.outset == old day.outset and day.owners == old day.owners
 
   while not day.is_over() {
     debt = next_payment(day, players)
@@ -158,6 +159,33 @@ pub fn one_day(
   players: [Player],
   edit rng: random.Rng,
 ) -> List<Coins> {
+  // The note sets out with the owners and purses that the auction ended with.
+  claim before pass_the_note(day, _) {
+    last sell_claims(town, purses, first, players) returned auction
+      and day.town == town
+      and day.turn == first
+      and day.journey.is_empty()
+      and day.owners == auction.owners
+      and day.purses == auction.purses
+  }
+
+  // A purse at dusk is the purse at dawn, less its winning bids, plus a commission for each
+  // payment along the claims that they bought.
+  claim if succeeds {
+    result.size == purses.size
+      and last sell_claims returned auction
+      and any pass_the_note(day, _) returned _ {
+        day.is_over() and day.outset.town == town and every seat, purse in result {
+          purse
+            == purses[seat]
+              - spent(auction.sales, seat)
+              + collected(day.journey, auction.owners, seat)
+        }
+      }
+  }
+
+  claim sell_claims.calls.size <= 1 and pass_the_note.calls.size <= 1
+
   names = names_of(players)
   Console.print(overview(town, [], purses, names))
   Console.print("{names[first]} opens the bidding, and will steer first.")
