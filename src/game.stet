@@ -11,12 +11,57 @@ pub type DayCount = Int where it >= 1
 const starting_purse: Coins = 50
 
 pub fn run(players: [Player], days: DayCount, seed: Int) {
+  // Each day is played in a newly dealt town, with the purses that the day before ended with, and
+  // with the next seat going first.
+  claim before play.one_day(town, purses, first, seated, _) {
+    last deal.town_at_dawn returned town
+      and deal.town_at_dawn.calls.size == play.one_day.calls.size + 1
+      and seated == players
+      and first == play.one_day.calls.size % players.size
+      and if play.one_day called {
+        last play.one_day returned purses
+      } else {
+        purses == List.filled(players.size, starting_purse)
+      }
+  }
+
+  // The towns come from a stream that starts at the seed, and that nothing else draws from.
+  claim before deal.town_at_dawn(rng) {
+    if deal.town_at_dawn called {
+      last deal.town_at_dawn(left) returned _ and rng == left
+    } else {
+      rng == random.stream(seed, 0)
+    }
+  }
+
+  // The winners are named once every day has been played, by the purses at the last dusk.
+  claim before view.verdict(named, purses, _) {
+    play.one_day.calls.size == days
+      and last play.one_day returned purses
+      and last winners(purses) returned named
+  }
+
+  claim succeeds == view.verdict called
+
   Console.print("ONE BANKNOTE IN TOWN (seed {seed})\n{view.help()}")
 
   // The brokers draw from their own stream, so that the towns depend on nothing but the seed.
   var towns = random.stream(seed, 0), guesses = random.stream(seed, 1)
   var purses = List.filled(players.size, starting_purse)
   for number in 0..days {
+    invariant play.one_day.calls.size == number and deal.town_at_dawn.calls.size == number
+    invariant if number > 0 {
+      last play.one_day returned purses
+    } else {
+      purses == List.filled(players.size, starting_purse)
+    }
+
+    invariant if number > 0 {
+      last deal.town_at_dawn(left) returned _ and towns == left
+    } else {
+      towns == random.stream(seed, 0)
+    }
+
     Console.print("\n=== Day {number + 1} of {days} ===")
     town = deal.town_at_dawn(edit towns)
     purses = play.one_day(town, purses, number % players.size, players, edit guesses)
