@@ -3,7 +3,9 @@ import ./auction
 import ./day { Coins }
 import ./town { Resident }
 
-// Each takes a line that's already trimmed and in lower case.
+pub fn tidy(typed: [u8]) -> Text { typed.utf8_lossy().trim().lower_ascii() }
+
+// Each of these takes a line that's already tidy.
 
 pub fn bid(line: Str) -> Coins? {
   if abbreviates(line, "pass") { return auction.pass }

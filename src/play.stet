@@ -15,10 +15,14 @@ pub type Stop = quit | input_ended
 
 // Asks until the player types something other than a request for information, and returns that.
 fn ask(question: Str, ledger: Str) -> Text {
+  claim if succeeds {
+    last io.read_stdin_line returned some(typed) and result == answer.tidy(typed)
+  }
+
   loop {
     Console.print(question)
     typed = io.read_stdin_line(system.no_limit) else fail Stop.input_ended
-    line = typed.utf8_lossy().trim().lower_ascii()
+    line = answer.tidy(typed)
     if line == "quit" { fail Stop.quit }
     if answer.abbreviates(line, "ledger") {
       Console.print(ledger)
@@ -37,6 +41,16 @@ fn overview(town: Town, owners: [Seat], purses: [Coins], names: [Text]) -> Text 
 fn ask_for_bid(auction: Auction, town: Town, names: [Text]) -> Coins {
   claim if succeeds { auction.refusal(result) is none }
 
+  // The bid is the one that was typed, and only an answer that isn't allowed is asked for again.
+  claim if succeeds { last ask returned line and answer.bid(line) == result }
+  claim before ask(_, _) {
+    every ask returned line {
+      if answer.bid(line) is some(amount) { auction.refusal(amount) is not none }
+    }
+  }
+
+  claim fails == ask failed _
+
   question = view.bid_question(auction, names[auction.bidder()])
   loop {
     line = ask(question, overview(town, auction.owners, auction.purses, names))
@@ -52,6 +66,22 @@ fn ask_for_bid(auction: Auction, town: Town, names: [Text]) -> Coins {
 
 fn ask_for_payment(day: Day, names: [Text]) -> Int {
   claim if succeeds { day.town.can_pay(result) }
+
+  // The note goes to the creditor who was named, and only a name that isn't allowed is asked for
+  // again.
+  claim if succeeds {
+    last ask returned line and answer.resident(line) == day.town.debts[result].creditor
+  }
+
+  claim before ask(_, _) {
+    every ask returned line {
+      every at, debt in day.town.debts {
+        if day.town.can_pay(at) { answer.resident(line) != debt.creditor }
+      }
+    }
+  }
+
+  claim fails == ask failed _
 
   town = day.town
   loop {
@@ -78,6 +108,17 @@ fn next_bid(
 ) -> Coins {
   claim if succeeds { auction.refusal(result) is none }
 
+  // The bid is the bidder's own. A person is only passed over if they can't afford to raise.
+  claim if succeeds {
+    match players[auction.bidder()].broker {
+      some(broker) =>
+        ask never called and last Broker.bid(broker, auction, town, first) returned result
+      none if auction.purses[auction.bidder()] > auction.best.amount =>
+        last ask_for_bid(auction) returned result
+      none => ask never called and result == pass
+    }
+  }
+
   seat = auction.bidder()
   if players[seat].broker is some(broker) { return broker.bid(auction, town, first, edit rng) }
 
@@ -97,6 +138,15 @@ fn sell_claims(
   claim if succeeds {
     result.start == Start { purses, opener: first } and result.owners.size == town.debts.size
   }
+
+  // Each bid that a player settles on is made once, as it is, and is accepted.
+  claim before Auction.bid(auction, amount) {
+    last next_bid(auction, town, first, players) returned amount
+      and next_bid.calls.size == Auction.bid.calls.size + 1
+  }
+
+  claim if succeeds { next_bid.calls.size == Auction.bid.calls.size }
+  claim Auction.bid never failed
 
   var auction = Auction(purses, first)
   while auction.lot() < town.debts.size {
@@ -138,10 +188,21 @@ fn next_payment(day: Day, players: [Player]) -> Int {
   plan.debt
 }
 
+// Says that `now` follows from `start` by the payments that were settled on, and no others.
+spec fn is_up_to_date(now: Day, start: Day) -> Bool {
+  now.outset == start.outset
+    and now.owners == start.owners
+    and now.journey == start.journey + next_payment.calls.filter_map(call => call.result)
+}
+
 fn pass_the_note(edit day: Day, players: [Player]) {
   // Unless a player leaves, the day goes on for as long as the holder has someone to pay.
   claim if succeeds { day.is_over() }
   claim day.outset == old day.outset and day.owners == old day.owners
+
+  // The journey is made of the payments that were settled on, each in the day as it then stood.
+  claim before next_payment(now, seated) { seated == players and is_up_to_date(now, old day) }
+  claim if succeeds { is_up_to_date(day, old day) }
 
   while not day.is_over() {
     debt = next_payment(day, players)
