@@ -1,7 +1,7 @@
 // The computer players. They try their ideas out on copies of the day, under its own rules.
 import random
 import ./auction { Auction, pass }
-import ./day { Coins, Day, Seat }
+import ./day { Coins, Day, Seat, collected, commission }
 import ./town { Resident, Town }
 
 // `foresight` is how many choices a broker looks ahead, counting everyone's. `nerve` is the
@@ -24,9 +24,47 @@ pub type Aim =
 
 pub data Plan { debt: Int, aim: Aim? }
 
+// Says that `future` is this same day, after any number of further payments.
+spec fn leads_to(day: Day, future: Day) -> Bool {
+  future.outset == day.outset
+    and future.owners == day.owners
+    and day.journey.size <= future.journey.size
+    and future.journey[..day.journey.size] == day.journey
+}
+
+// Says that whoever has the turn would collect more than an even share of this route's commissions.
+spec fn is_profitable(route: [Int], day: Day) -> Bool {
+  collected(route, day.owners, day.turn) * day.purses.size > commission * route.size
+}
+
+// Says that the journey from `day` to `future` has the dead end or the loop that's announced.
+spec fn is_true_of(aim: Aim?, day: Day, future: Day) -> Bool {
+  route = future.journey[day.journey.size..]
+  match aim {
+    some(:dead_end(resident)) => future.town.holder == resident
+      and every debt in future.town.debts {
+        if debt.debtor == resident { debt.owed == 0 }
+      }
+    some(:circuit(stops)) => 2 <= stops.size <= route.size + 1
+      and stops[0] == day.town.holder
+      and stops[stops.size - 1] == day.town.holder
+      and is_profitable(route[..stops.size - 1], day)
+      and every at in 1..stops.size { stops[at] == future.town.debts[route[at - 1]].creditor }
+    none => true
+  }
+}
+
 pub fn Broker.steer(self, day: Day) -> Plan {
   require not day.is_over()
   claim day.town.can_pay(result.debt)
+
+  // What a broker announces is true of a way that the day could go, starting with its own payment.
+  claim any aim_of(_, future) returned aim {
+    aim == result.aim
+      and leads_to(day, future)
+      and future.journey.get(day.journey.size) == result.debt
+      and is_true_of(aim, day, future)
+  }
 
   (debt, future) = best_choice(day, @foresight)
   Plan { debt, aim: aim_of(day, future) }
@@ -79,9 +117,17 @@ fn Broker.play_out(self, town: Town, owners: [Seat], purses: [Coins], first: Sea
 }
 
 // How far a seat is ahead of the others, added up over all of them.
-fn lead(day: Day, seat: Seat) -> Int { day.purses.sum(purse => day.purses[seat] - purse) }
+fn lead(day: Day, seat: Seat) -> Int {
+  claim result == day.purses[seat] * day.purses.size - day.purses.sum()
+
+  day.purses.sum(purse => day.purses[seat] - purse)
+}
 
 fn after(day: Day, debt: Int) -> Day {
+  claim leads_to(day, result) and result.journey == day.journey + [debt]
+  claim result.town.holder == day.town.debts[debt].creditor
+  claim result.purses.sum() == day.purses.sum() + commission
+
   var next = copy day
   next.pay(debt) catch _ { panic("brokers only try payable debts") }
   next
@@ -90,9 +136,14 @@ fn after(day: Day, debt: Int) -> Day {
 // Returns the payment that's best for whoever has the turn, and the day that it should lead to.
 fn best_choice(day: Day, choices: Int) -> (Int, Day) {
   claim day.town.can_pay(result.0)
+  claim leads_to(day, result.1) and result.1.journey.get(day.journey.size) == result.0
 
   payable = day.town.payable()
   futures = payable.map(debt => foresee(after(day, debt), choices - 1))
+  prove every at, future in futures {
+    leads_to(day, future) and future.journey.get(day.journey.size) == payable[at]
+  }
+
   best = futures.find_max_by(future => lead(future, day.turn)) else panic("the day isn't over")
   (payable[best], futures[best])
 }
@@ -100,17 +151,38 @@ fn best_choice(day: Day, choices: Int) -> (Int, Day) {
 // Returns the day after this many more choices, if everyone steers for their own lead. Forced
 // payments don't count, so even a short look follows a chain of them to its end.
 fn foresee(take day: Day, choices: Int) -> Day {
+  claim leads_to(old day, result)
+
   while day.forced_payment() is some(debt) { day = after(day, debt) }
   if choices == 0 or day.is_over() { day } else { best_choice(day, choices).1 }
 }
 
 fn aim_of(day: Day, future: Day) -> Aim? {
+  proved require leads_to(day, future)
+  claim is_true_of(result, day, future)
+
   route = future.journey[day.journey.size..]
   var then = copy day, stops: List<Resident> = [day.town.holder]
-  for debt in route {
+  for at, debt in route {
+    invariant then.outset == day.outset and stops.size == at + 1 and stops[0] == day.town.holder
+    invariant then.owners == day.owners and then.journey == day.journey + route[..at]
+    invariant then.purses.sum() == day.purses.sum() + commission * at
+    invariant then.purses[day.turn]
+      == day.purses[day.turn] + collected(route[..at], day.owners, day.turn)
+    invariant every step in 1..stops.size {
+      stops[step] == future.town.debts[route[step - 1]].creditor
+    }
+
     then = after(then, debt)
     stops.push(then.town.holder)
     if then.town.holder == day.town.holder {
+      prove then.purses.size == day.purses.size
+      prove then.purses[day.turn]
+        == day.purses[day.turn] + collected(route[..at + 1], day.owners, day.turn)
+      prove then.purses.sum() == day.purses.sum() + commission * (at + 1)
+      prove then.purses[day.turn] * then.purses.size
+        == day.purses[day.turn] * day.purses.size
+          + collected(route[..at + 1], day.owners, day.turn) * day.purses.size
       if lead(then, day.turn) > lead(day, day.turn) { return :circuit(stops) }
       break
     }

@@ -23,6 +23,24 @@ test "a broker takes a dead end to keep a rival from a loop" {
   expect each(Broker.all).steer(fork([1, 0, 1, 1])) == Plan { debt: 0, aim: :dead_end(:miller) }
 }
 
+test "a broker doesn't call it a dead end where the note would only be waiting for a choice" {
+  // Pip looks no further than the Smith's door, but the Smith has two creditors to pay.
+  debts: List<Debt> = [
+    owes(:baker, :miller),
+    owes(:baker, :smith),
+    owes(:smith, :miller),
+    owes(:smith, :tailor),
+  ]
+  day = Day(Town(debts, :baker), owners: [1, 0, 1, 1], purses: [0, 0], turn: 0)
+  expect Broker.pip.steer(day) == Plan { debt: 1, aim: none }
+}
+
+test "a broker doesn't call a loop profitable if it only breaks even" {
+  debts: List<Debt> = [owes(:baker, :miller), owes(:baker, :smith), owes(:smith, :baker)]
+  day = Day(Town(debts, :baker), owners: [1, 0, 1], purses: [0, 0], turn: 0)
+  expect aim_of(day, after(after(day, 1), 2)) is none
+}
+
 test "foresight sees what a rival would do with the note" {
   // Seat 0 collects if the Baker pays the Smith, but seat 1 then steers along three of its own.
   debts: List<Debt> = [

@@ -94,6 +94,8 @@ pub fn Day.pay(edit self, debt: Int) {
     }
   }
 
+  claim if succeeds { @purses.sum() == (old @purses).sum() + commission }
+
   // A choice passes the turn to the next seat, and a forced payment leaves it where it is.
   claim if succeeds {
     @turn == if options(old @town) > 1 { (old @turn + 1) % @purses.size } else { old @turn }
