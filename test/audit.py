@@ -2,7 +2,7 @@
 """Plays the built program, $PROGRAM, through pipes, and audits what it prints against the rules.
 
 The people here answer each question as it comes, at random and often wrongly. The audit keeps its
-own books, from nothing but the printed lines.
+own books, from nothing but the printed lines and what each answer was meant to say.
 """
 import os
 import random
@@ -12,10 +12,28 @@ import subprocess
 NOTE = 20
 COMMISSION = 10
 RESIDENTS = ["Baker", "Doctor", "Farmer", "Grocer", "Miller", "Smith", "Tailor"]
-JUNK = [b"", b"help", b"ledger", b"-1", b"9" * 30, b"\xff\xfe", b"x" * 5000]
+BROKERS = ["Pip", "Quill", "Sable"]
+JUNK = [b"", b"help", b"ledger", b"-1", b"9" * 30, b"\xff\xfe", b"x" * 5000, b"q", b"qui", b"3 4"]
+
+
+def answer(question, dice):
+    """Returns a move, and one of the ways to type it. Bids favor the edges of what's allowed."""
+    if dice.random() < 0.1:
+        return "nothing", dice.choice(JUNK)
+    if question.endswith(" pay?"):
+        move = dice.choice(RESIDENTS)
+        start = move[: dice.randint(1, len(move))]
+        typed = dice.choice([move, start, f"the {start}", f"pay the {move}"])
+    else:
+        purse, least = map(int, re.search(r"have (\d+) coins?\. Bid (\d+)", question).groups())
+        edges = [least - 1, least, purse + 1]
+        move = purse if dice.random() < 0.03 else dice.choice([0, 0, dice.randrange(20), *edges])
+        typed = dice.choice([str(move), f"bid {move}"] + (["pass", "p"] if move == 0 else []))
+    return move, dice.choice([typed, typed.upper(), f"  {typed}\t", f"{typed}\r"]).encode()
 
 
 def play(names, days, seed):
+    """Returns what the game printed, with a line such as "> 7" for the move behind each answer."""
     dice = random.Random(seed)
     command = [os.environ["PROGRAM"], "--seed", str(seed), "--days", str(days), *names]
     lines = []
@@ -23,27 +41,55 @@ def play(names, days, seed):
         for raw in game.stdout:
             line = raw.decode().rstrip("\n")
             lines.append(line)
-            if line.endswith("or pass?"):
-                answer = dice.choice(["pass", str(dice.randrange(20))])
-            elif line.endswith(" pay?"):
-                answer = dice.choice(RESIDENTS)
-            else:
-                continue
-            game.stdin.write((dice.choice(JUNK) if dice.random() < 0.1 else answer.encode()) + b"\n")
-            game.stdin.flush()
+            if line.endswith(("or pass?", " pay?")):
+                move, typed = answer(line, dice)
+                lines.append(f"> {move}")
+                game.stdin.write(typed + b"\n")
+                game.stdin.flush()
     assert game.returncode == 0, command
     return "\n".join(lines)
 
 
-def audit_auction(text, purses):
+def coins(amount):
+    return "1 coin" if amount == 1 else f"{amount} coins"
+
+
+def audit_answers(talk, question, allowed, played):
+    """The same question is put until an answer is allowed, and that answer is what's played."""
+    exchanges = re.findall(r"^(.*)\n> (.*)$", talk, re.M)
+    assert {asked for asked, _ in exchanges} == {question}, talk
+    *refused, accepted = [move for _, move in exchanges]
+    assert accepted == str(played) and played in allowed, talk
+    assert not set(refused) & set(map(str, allowed)), talk
+
+
+def audit_bids(lot, purses, opener):
+    """Returns who bid what, having checked that each seat spoke once, in order."""
+    bids, best = [], 0
+    for talk, name, digits in re.findall(r"(.*?)^  (\w+) (?:bids (\d+)|passes)\.$", lot, re.M | re.S):
+        amount = int(digits or 0)
+        allowed = [0, *range(best + 1, purses[name] + 1)]
+        assert amount in allowed, lot
+        if name in BROKERS or allowed == [0]:
+            assert "?" not in talk, lot
+        else:
+            question = f"{name}, you have {coins(purses[name])}. Bid {best + 1} or more, or pass?"
+            audit_answers(talk, question, allowed, amount)
+        bids.append((name, amount))
+        best = max(best, amount)
+
+    names = list(purses)
+    seat = opener % len(names)
+    assert [name for name, _ in bids] == names[seat:] + names[:seat], lot
+    return bids
+
+
+def audit_auction(text, purses, first):
     """Returns what's owed on each debt, and who owns each claim."""
     owed, owners = {}, {}
-    for lot in text.split("\nLot ")[1:]:
+    for number, lot in enumerate(text.split("\nLot ")[1:]):
         debtor, creditor, pounds = re.search(r"the (\w+) owes the (\w+) £(\d+)", lot).groups()
-        spoken = re.findall(r"^  (\w+) (?:bids (\d+)|passes)\.$", lot, re.M)
-        bids = [(name, int(amount or 0)) for name, amount in spoken]
-        assert sorted(name for name, _ in bids) == sorted(purses)
-        assert all(amount <= purses[name] for name, amount in bids)
+        bids = audit_bids(lot, purses, first + number)
         winner, price = max(bids, key=lambda bid: bid[1])
         assert (f"Sold to {winner} for {price} coin" if price else f"free to {winner}.") in lot
         purses[winner] -= price
@@ -55,14 +101,15 @@ def audit_auction(text, purses):
 def audit_day(text, purses, turn):
     names = list(purses)
     morning, afternoon = text.split("The claims are sold")
-    owed, owners = audit_auction(morning, purses)
+    owed, owners = audit_auction(morning, purses, turn)
     journey = [re.search(r"The (\w+) has the note", morning)[1]]
 
     def creditors():
         return [to for (debtor, to), pounds in owed.items() if debtor == journey[-1] and pounds > 0]
 
-    chooser = None
+    chooser, talk = None, ""
     for line in afternoon.splitlines():
+        talk += line + "\n"
         if choice := re.match(r"(\w+)(, whom should| sends the| spots a| makes for)", line):
             chooser = choice[1]
         elif paid := re.match(r" *\d+\. The (\w+) pays the (\w+) \((.*)\)\. (\w+) collects 10\.$", line):
@@ -70,8 +117,12 @@ def audit_day(text, purses, turn):
             assert debtor == journey[-1] and creditor in creditors()
             is_choice = len(creditors()) > 1
             assert chooser == (names[turn % len(names)] if is_choice else None)
+            if is_choice and chooser not in BROKERS:
+                audit_answers(talk, f"{chooser}, whom should the {debtor} pay?", creditors(), creditor)
+            else:
+                assert "?" not in talk, talk
             turn += is_choice
-            chooser = None
+            chooser, talk = None, ""
             debt = debtor, creditor
             owed[debt] -= NOTE
             assert left == (f"£{owed[debt]} to go" if owed[debt] else "paid off")
