@@ -11,6 +11,7 @@ import subprocess
 
 NOTE = 20
 COMMISSION = 10
+NEARBY = 4  # the most payments to a dead end that a broker announces
 RESIDENTS = ["Baker", "Doctor", "Farmer", "Grocer", "Miller", "Smith", "Tailor"]
 BROKERS = ["Pip", "Quill", "Sable"]
 JUNK = [b"", b"help", b"ledger", b"-1", b"9" * 30, b"\xff\xfe", b"x" * 5000, b"q", b"qui", b"3 4"]
@@ -50,8 +51,63 @@ def play(names, days, seed):
     return "\n".join(lines)
 
 
+def creditors_of(resident, owed):
+    return [to for (debtor, to), pounds in owed.items() if debtor == resident and pounds > 0]
+
+
 def coins(amount):
     return "1 coin" if amount == 1 else f"{amount} coins"
+
+
+def audit_ledgers(text, owed, owners, holder, purses):
+    """Every ledger in the text agrees with the books. Returns how many there were."""
+    rows = []
+    for debtor in RESIDENTS:
+        unpaid = [
+            f"{to} £{owed[debtor, to]}" + (f" ({owners[debtor, to]})" if (debtor, to) in owners else "")
+            for to in creditors_of(debtor, owed)
+        ]
+        rows += ["£" * (debtor == holder), debtor, "owes" if unpaid else "is clear", *unpaid]
+    wealth = ", ".join(f"{name} {amount}" for name, amount in purses.items())
+    expected = f"{' '.join(rows)} The {holder} has the note. Coins: {wealth}."
+    ledgers = re.findall(r"^£? +Baker +(?:owes|is clear).*?Coins: [^\n]*", text, re.M | re.S)
+    assert all(ledger.split() == expected.split() for ledger in ledgers), text
+    return len(ledgers)
+
+
+def audit_options(talk, owed, owners, holder):
+    """Each question lists the holder's creditors, and where the note could go from each."""
+    expected = []
+    for to in creditors_of(holder, owed):
+        onward = " or ".join(f"{then} ({owners[to, then]})" for then in creditors_of(to, owed))
+        outlook = f"then on to {onward}" if onward else "a dead end"
+        expected.append((to, str(owed[holder, to]), owners[holder, to], outlook))
+    shown = re.findall(r"^  (\w+) +£(\d+) \((\w+)\) +(.*)$", talk, re.M)
+    assert shown == expected * talk.count(" pay?"), talk
+
+
+def can_end_at(door, debt, owed, payments):
+    """Whether the day could end at this door within so many payments, beginning with this debt."""
+    owed = {**owed, debt: owed[debt] - NOTE}
+    holder = debt[1]
+    onward = creditors_of(holder, owed)
+    if not onward:
+        return holder == door
+    return payments > 1 and any(can_end_at(door, (holder, to), owed, payments - 1) for to in onward)
+
+
+def audit_plan(talk, broker, debt, owed, owners, seats):
+    """What a broker announced is true, and begins with the debt that it then had paid."""
+    if loop := re.search(r"spots a profitable loop: (.*)\.", talk):
+        stops = loop[1].split(" → ")
+        route = list(zip(stops, stops[1:]))
+        assert route[0] == debt and stops[-1] == stops[0], talk
+        assert all(route.count(step) * NOTE <= owed[step] for step in route), talk
+        assert sum(owners[step] == broker for step in route) * seats > len(route), talk
+    elif door := re.search(r"makes for a dead end at the (\w+)'s door", talk):
+        assert can_end_at(door[1], debt, owed, NEARBY), talk
+    else:
+        assert f"{broker} sends the note to the {debt[1]}." in talk, talk
 
 
 def audit_answers(talk, question, allowed, played):
@@ -84,16 +140,23 @@ def audit_bids(lot, purses, opener):
     return bids
 
 
-def audit_auction(text, purses, first):
+def audit_auction(text, holder, purses, first):
     """Returns what's owed on each debt, and who owns each claim."""
-    owed, owners = {}, {}
-    for number, lot in enumerate(text.split("\nLot ")[1:]):
-        debtor, creditor, pounds = re.search(r"the (\w+) owes the (\w+) £(\d+)", lot).groups()
+    opening, *lots = text.split("\nLot ")
+    debts = re.findall(r"the (\w+) owes the (\w+) £(\d+)", text)
+    owed, owners = {(debtor, creditor): int(pounds) for debtor, creditor, pounds in debts}, {}
+    assert len(owed) == len(lots) == 12
+    assert audit_ledgers(opening, owed, owners, holder, purses) == 1
+    assert f"\n{list(purses)[first % len(purses)]} opens the bidding" in opening
+    for number, (lot, debt) in enumerate(zip(lots, owed)):
+        assert lot.startswith(f"{number + 1} of 12: the {debt[0]} owes the {debt[1]} "), lot
+        assert f"could earn {owed[debt] // NOTE * COMMISSION} coins." in lot, lot
+        audit_ledgers(lot, owed, owners, holder, purses)
         bids = audit_bids(lot, purses, first + number)
         winner, price = max(bids, key=lambda bid: bid[1])
         assert (f"Sold to {winner} for {price} coin" if price else f"free to {winner}.") in lot
         purses[winner] -= price
-        owed[debtor, creditor], owners[debtor, creditor] = int(pounds), winner
+        owners[debt] = winner
     assert {debtor for debtor, _ in owed} == set(RESIDENTS)
     return owed, owners
 
@@ -101,29 +164,36 @@ def audit_auction(text, purses, first):
 def audit_day(text, purses, turn):
     names = list(purses)
     morning, afternoon = text.split("The claims are sold")
-    owed, owners = audit_auction(morning, purses, turn)
     journey = [re.search(r"The (\w+) has the note", morning)[1]]
+    dawn = dict(purses)
+    owed, owners = audit_auction(morning, journey[0], purses, turn)
+    noon, total = dict(purses), sum(owed.values())
 
     def creditors():
-        return [to for (debtor, to), pounds in owed.items() if debtor == journey[-1] and pounds > 0]
+        return creditors_of(journey[-1], owed)
 
     chooser, talk = None, ""
     for line in afternoon.splitlines():
         talk += line + "\n"
         if choice := re.match(r"(\w+)(, whom should| sends the| spots a| makes for)", line):
             chooser = choice[1]
-        elif paid := re.match(r" *\d+\. The (\w+) pays the (\w+) \((.*)\)\. (\w+) collects 10\.$", line):
-            debtor, creditor, left, collector = paid.groups()
+        elif paid := re.match(r" *(\d+)\. The (\w+) pays the (\w+) \((.*)\)\. (\w+) collects 10\.$", line):
+            number, debtor, creditor, left, collector = paid.groups()
+            debt = debtor, creditor
+            assert int(number) == len(journey)
+            assert audit_ledgers(talk, owed, owners, debtor, purses) > 0 or number != "1"
             assert debtor == journey[-1] and creditor in creditors()
             is_choice = len(creditors()) > 1
             assert chooser == (names[turn % len(names)] if is_choice else None)
             if is_choice and chooser not in BROKERS:
                 audit_answers(talk, f"{chooser}, whom should the {debtor} pay?", creditors(), creditor)
+                audit_options(talk, owed, owners, debtor)
             else:
                 assert "?" not in talk, talk
+            if chooser in BROKERS:
+                audit_plan(talk, chooser, debt, owed, owners, len(names))
             turn += is_choice
             chooser, talk = None, ""
-            debt = debtor, creditor
             owed[debt] -= NOTE
             assert left == (f"£{owed[debt]} to go" if owed[debt] else "paid off")
             assert collector == owners[debt]
@@ -133,8 +203,13 @@ def audit_day(text, purses, turn):
     assert not creditors()
     printed = re.search(r"Its journey today:(.*)One £", afternoon, re.S)[1]
     assert re.findall(r"\w+", printed) == journey
-    accounts = re.findall(r"^  (\w+) +\d+ +\d+ +\d+ +(\d+)$", afternoon, re.M)
-    assert {name: int(coins) for name, coins in accounts} == purses
+    assert f"The {journey[-1]} owes nothing and keeps the note." in afternoon
+    assert f"paid off £{total - sum(owed.values())} of the town's £{total} of debt." in afternoon
+    accounts = re.findall(r"^  (\w+) +(\d+) +(\d+) +(\d+) +(\d+)$", afternoon, re.M)
+    assert [(name, *map(int, amounts)) for name, *amounts in accounts] == [
+        (name, dawn[name], dawn[name] - noon[name], purses[name] - noon[name], purses[name])
+        for name in names
+    ]
 
 
 def check(names, days, seed):
