@@ -26,7 +26,10 @@ test "a bid is a number of coins, or a pass" {
 }
 
 test "a resident goes by their name, or any start of it" {
-  for one in Resident.all { expect resident(one.name[..1]) == one }
+  for one in Resident.all {
+    for size in 1..=one.title.size { expect resident(tidy(one.title[..size])) == one }
+  }
+
   expect resident(each("smith", "sm", "the smith", "pay the smith")) == :smith
   expect resident(each("", "smithy", "x")) is none
 }

@@ -16,6 +16,10 @@ test "there are twelve debts, and a debtor and a creditor pick out just one" (se
   expect Set.of(town.debts.map(debt => (debt.debtor, debt.creditor))).size == 12
 }
 
+test "debts are £20 to £80" (seed: Int) {
+  expect town_for(seed).debts.all(debt => 20 <= debt.owed <= 80)
+}
+
 test "the note can reach everyone" (seed: Int) {
   town = town_for(seed)
   var reached = Set.of([town.holder])

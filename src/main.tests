@@ -66,6 +66,13 @@ test "the ledger and the rules can be asked for at any question" with scenarios 
   })
 }
 
+test "only quit has to be typed in full" with scenarios {
+  with_game(() => {
+    expect ann_and_bo("l\nh\n?\nquit\n") == ann_and_bo("ledger\nhelp\nhelp\n QUIT \n")
+    expect ann_and_bo("q\nqui\n3\nquit\n").stdout.contains("  Ann bids 3.\n")
+  })
+}
+
 test "a game that's left unfinished doesn't end the day" with scenarios {
   with_game(() => {
     quit = ann_and_bo(bids + "t\nquit\n")
@@ -89,6 +96,33 @@ test "brokers play a game by themselves, and the same one for the same seed" wit
     expect game.stdout.contains("spots a profitable loop")
     expect game.stdout.contains("makes for a dead end")
     expect run_command("--seed 7 pip quill sable") == game
+  })
+}
+
+// Returns each day's ledger at dawn, without the purses.
+fn towns_in(game: CommandResult) -> List<Text> {
+  game.stdout.split_text("=== Day ").list()[1..].map(day => "{day.cut_text(" Coins: ").0}")
+}
+
+test "a seed gives the same towns whoever plays, and a new one each day" with scenarios {
+  with_game(() => {
+    towns = towns_in(run_command("--seed 7 pip quill"))
+    expect Set.of(towns.map(town => "{town.cut('\n').1 else ""}")).size == 3
+    expect towns_in(run_command("--seed 8 pip quill"))[0] != towns[0]
+
+    // Ann and Bo pass, and try each creditor in turn. No broker draws a random number here.
+    answers = "pass\nb\nd\nf\ng\nm\ns\nt\n".repeat(200)
+    expect towns_in(run_command("--seed 7 Ann Bo", input: answers)) == towns
+    expect towns_in(run_command("--seed 7 Ann", input: answers)) == towns
+  })
+}
+
+test "a game without a seed prints one that plays it again" with scenarios {
+  with_game(() => {
+    game = run_command("--days 1 pip quill")
+    seed = game.stdout.cut_text("(seed ").1?.cut(')').0 else panic("no seed was printed")
+    expect run_command("--seed {seed} --days 1 pip quill") == game
+    expect run_command("--days 1 pip quill") != game
   })
 }
 

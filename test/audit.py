@@ -232,3 +232,8 @@ for seed in range(5):
 # A long game, and a table with more players than claims.
 check(["Pip", "Quill"], 200, -(2**63))
 check(["Sable"] + [f"Guest{number}" for number in range(40)], 1, 2**63 - 1)
+
+# Input that can't be read, since it's a folder, cuts the game short.
+unread = subprocess.run([os.environ["PROGRAM"]], stdin=os.open(".", os.O_RDONLY), capture_output=True)
+assert unread.returncode == 1 and unread.stdout.endswith(b"or pass?\n"), unread
+assert unread.stderr == b"banknote: \"standard input\": it's a folder\n", unread
