@@ -25,6 +25,10 @@ test "a bid is a number of coins, or a pass" {
   expect bid(each("", "-1", "1.5", "passe", "99999999999999999999")) is none
 }
 
+test "a bid of any size is read as it was typed" (amount: Coins) {
+  expect bid(tidy(each("{amount}", " Bid {amount}\t"))) == amount
+}
+
 test "a resident goes by their name, or any start of it" {
   for one in Resident.all {
     for size in 1..=one.title.size { expect resident(tidy(one.title[..size])) == one }

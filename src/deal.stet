@@ -8,7 +8,8 @@ const debt_count = 12
 // Smaller debts make for days with too few choices, and larger ones put dead ends out of sight.
 const amounts: List<Pounds> = [20, 40, 60, 60, 80]
 
-pub fn town_at_dawn(edit rng: random.Rng) -> Town {
+// It uses nothing but `rng`, so that a seed always deals the same towns.
+pub fn town_at_dawn(edit rng: random.Rng) -> Town uses nothing {
   var residents = copy Resident.all
   rng.shuffle(edit residents)
 

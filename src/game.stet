@@ -75,6 +75,10 @@ fn winners(purses: [Coins]) -> List<Seat> {
     result.has(seat) == every other in purses { other <= purses[seat] }
   }
 
+  claim every seat in result {
+    seat < purses.size and result.count(other => other == seat) == 1
+  }
+
   var found = List<Seat>()
   for seat, purse in purses {
     if purses.all(other => other <= purse) { found.push(seat) }
