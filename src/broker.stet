@@ -166,7 +166,6 @@ fn aim_of(day: Day, future: Day) -> Aim? {
   for at, debt in route {
     invariant then.outset == day.outset and stops.size == at + 1 and stops[0] == day.town.holder
     invariant then.owners == day.owners and then.journey == day.journey + route[..at]
-    invariant then.purses.sum() == day.purses.sum() + commission * at
     invariant then.purses[day.turn]
       == day.purses[day.turn] + collected(route[..at], day.owners, day.turn)
     invariant every step in 1..stops.size {

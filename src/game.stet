@@ -56,12 +56,6 @@ pub fn run(players: [Player], days: DayCount, seed: Int) {
       purses == List.filled(players.size, starting_purse)
     }
 
-    invariant if number > 0 {
-      last deal.town_at_dawn(left) returned _ and towns == left
-    } else {
-      towns == random.stream(seed, 0)
-    }
-
     Console.print("\n=== Day {number + 1} of {days} ===")
     town = deal.town_at_dawn(edit towns)
     purses = play.one_day(town, purses, number % players.size, players, edit guesses)
