@@ -7,7 +7,7 @@ pub type Seat = Int where it >= 0
 pub type Coins = Int where it >= 0
 
 // How things stood when the note set out.
-pub data Outset { town: Town, purses: List<Coins>, turn: Seat }
+pub data Outset { town: Town, purses: List<Coins> }
 
 pub type Day {
   pub readonly town: Town,
@@ -56,9 +56,9 @@ pub fn Day.new(
   require owners.all(owner => owner < purses.size)
   claim result.town == town and result.owners == owners and result.purses == purses
   claim result.turn == turn and result.journey.is_empty()
-  claim result.outset == Outset { town, purses, turn }
+  claim result.outset == Outset { town, purses }
 
-  spec outset = Outset { town, purses, turn }
+  spec outset = Outset { town, purses }
   Day { town, owners, purses, turn, outset: proof_only(outset) }
 }
 
