@@ -22,6 +22,8 @@ None.
 - The note starts with someone who has more than one creditor.
 - Each day, the next seat opens the first lot and steers first. Each lot is opened by the next seat.
 - A bid of 0 is a pass. Someone who can't afford to raise passes without being asked.
+- A broker calls a loop profitable if it would collect more than an even share of the commissions
+  on it. It only announces a dead end that's at most four payments away.
 - A tie for the most coins is a shared win.
 - A seed gives the same towns whoever plays, and the same game if the players and answers are the same.
 - A player who is named alone is joined by two brokers. Names have to differ by more than case.

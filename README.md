@@ -34,19 +34,50 @@ You can type `ledger`, `help` or `quit` at any question. This is part of a day:
       Tailor  £60 (Quill)  then on to Baker (Player) or Doctor (Pip)
 
 ## What's proved
-- The note can be paid along any unpaid debt of its holder, and along no other. The recorded journey
-  is unbroken.
+**The note**
+- It can be paid along any unpaid debt of its holder, and along no other. The recorded journey is
+  unbroken, and accounts for every change to a debt.
 - A payment takes exactly the note's value off that one debt. Nobody pays more than they owe, and
   no resident ends up richer or poorer.
-- A payment earns one commission for the claim's owner, and changes no other purse.
+- A payment earns one commission for the claim's owner, whoever steered, and changes no other purse.
 - The note never stops while its holder has someone to pay, unless the game itself is cut short.
-- A claim is sold at the highest bid made for it. The buyer pays that, nobody else pays, and nobody
-  can bid more than they have.
+
+**The auction**
+- Every claim is sold, at the highest bid made for it. The buyer pays that, nobody else pays, and
+  nobody can bid more than they have.
+- Every seat speaks exactly once on each lot, in order, and each lot is opened by the next seat.
+
+**Turns and moves**
+- If the holder has more than one debt to pay, the player who has the turn chooses, and the turn
+  passes to the next seat. If there's just one, nobody is asked and the turn stays.
+- The move that's played is the one that your answer was read as, or that the broker picked. You're
+  asked for a bid whenever you can afford to raise, and a move that's allowed is never refused.
 - A refused bid or payment changes nothing, and brokers only propose moves that are allowed.
-- The winners are exactly those with the most coins.
+- A loop or a dead end that a broker names is one that the note could really take, starting with
+  the broker's own payment. A loop would earn it more than an even share of the commissions, and
+  whoever is at a dead end would owe nothing by then. Rivals may still steer elsewhere.
+
+**The game**
+- The auction starts with the purses at dawn, and the note sets out with the owners and purses that
+  the auction ended with. Your purse at dusk is your purse at dawn, less your winning bids, plus one
+  commission for each payment along the claims that you bought.
+- Each day starts with the purses of the dusk before, and with the next seat going first.
+- Each day's town depends on nothing but the seed.
+- The winners are named after the last day, and are exactly those with the most coins.
+
+## Where the proofs stop
+They begin once the command line is read and the players are seated, and end with the values that
+are handed over for printing. They take the reading of an answer as given, so they don't say that
+"sm" means the Smith. They don't show that the program never crashes or hangs: overflow, indexes and
+the `require` lines are checked at run time wherever the compiler can't rule a failure out.
 
 ## What's only tested
-Dealing a town where everyone owes somebody, whose turn it is to bid or steer, carrying claims and
-purses from the auction to the day and on to the next, how well the brokers play, reading what you
-type, and all that's printed. test/audit.py plays the built program, and checks its printed games
-against books of its own.
+- What a town is dealt: twelve different debts of £20 to £80, with everyone owing somebody.
+- The command line, the seating, the exit codes, and that the same answers give the same game.
+- Turning what you type into a bid, a name, or a request such as `help`.
+- How well the brokers play, and that they do spot loops and dead ends.
+- All that's printed, including whom a question is put to.
+
+test/audit.py plays the built program with random answers, and keeps books of its own. It checks
+each answer against the move that follows, and the printed ledgers, plans and accounts against
+those books.
