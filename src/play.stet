@@ -220,9 +220,11 @@ pub fn one_day(
   players: [Player],
   edit rng: random.Rng,
 ) -> List<Coins> {
-  // The note sets out with the owners and purses that the auction ended with.
-  claim before pass_the_note(day, _) {
+  // The note sets out with the owners and purses that the auction ended with, and with everyone in
+  // the seat that they bid from.
+  claim before pass_the_note(day, seated) {
     last sell_claims(town, purses, first, players) returned auction
+      and seated == players
       and day.town == town
       and day.turn == first
       and day.journey.is_empty()
