@@ -13,10 +13,21 @@ import ./view
 // Why a game stopped before its end.
 pub type Stop = quit | input_ended
 
+spec fn is_request(line: Str) -> Bool {
+  answer.abbreviates(line, "ledger") or answer.abbreviates(line, "help") or line == "?"
+}
+
 // Asks until the player types something other than a request for information, and returns that.
 fn ask(question: Str, ledger: Str) -> Text {
   claim if succeeds {
     last io.read_stdin_line returned some(typed) and result == answer.tidy(typed)
+  }
+
+  // No other line is passed over.
+  claim before io.read_stdin_line(_) {
+    every io.read_stdin_line returned line {
+      line is some(typed) and is_request(answer.tidy(typed))
+    }
   }
 
   loop {
@@ -119,6 +130,8 @@ fn next_bid(
     }
   }
 
+  claim ask_for_bid.calls.size <= 1
+
   seat = auction.bidder()
   if players[seat].broker is some(broker) { return broker.bid(auction, town, first, edit rng) }
 
@@ -179,6 +192,8 @@ fn next_payment(day: Day, players: [Player]) -> Int {
       none => last ask_for_payment(day) returned result
     }
   }
+
+  claim ask_for_payment.calls.size <= 1
 
   if day.forced_payment() is some(debt) { return debt }
   player = players[day.turn]
@@ -261,4 +276,11 @@ pub fn one_day(
 
   Console.print("\n{view.dusk(day)}\n\n{view.accounts(purses, auction, day, names)}")
   day.purses
+}
+
+test "a request can't be mistaken for a move" {
+  word = each("ledger", "help", "?")
+  for size in 1..=word.size {
+    expect answer.bid(word[..size]) is none and answer.resident(word[..size]) is none
+  }
 }
