@@ -43,6 +43,9 @@ pub fn run(players: [Player], days: DayCount, seed: Int) {
 
   claim succeeds == view.verdict called
 
+  // The game is only cut short by a question that gets no answer.
+  claim fails == play.ask failed _
+
   Console.print("ONE BANKNOTE IN TOWN (seed {seed})\n{view.help()}")
 
   // The brokers draw from their own stream, so that the towns depend on nothing but the seed.

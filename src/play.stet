@@ -23,7 +23,14 @@ fn ask(question: Str, ledger: Str) -> Text {
     last io.read_stdin_line returned some(typed) and result == answer.tidy(typed)
   }
 
-  // No other line is passed over.
+  // It only gives up if the player quits, or the input ends or can't be read.
+  claim if fails {
+    io.read_stdin_line failed _
+      or last io.read_stdin_line returned none
+      or (last io.read_stdin_line returned some(typed) and answer.tidy(typed) == "quit")
+  }
+
+  // No line is passed over unless it's a request.
   claim before io.read_stdin_line(_) {
     every io.read_stdin_line returned line {
       line is some(typed) and is_request(answer.tidy(typed))
@@ -131,6 +138,7 @@ fn next_bid(
   }
 
   claim ask_for_bid.calls.size <= 1
+  claim fails == ask failed _
 
   seat = auction.bidder()
   if players[seat].broker is some(broker) { return broker.bid(auction, town, first, edit rng) }
@@ -160,6 +168,7 @@ fn sell_claims(
 
   claim if succeeds { next_bid.calls.size == Auction.bid.calls.size }
   claim Auction.bid never failed
+  claim fails == ask failed _
 
   var auction = Auction(purses, first)
   while auction.lot() < town.debts.size {
@@ -194,6 +203,7 @@ fn next_payment(day: Day, players: [Player]) -> Int {
   }
 
   claim ask_for_payment.calls.size <= 1
+  claim fails == ask failed _
 
   if day.forced_payment() is some(debt) { return debt }
   player = players[day.turn]
@@ -213,6 +223,7 @@ spec fn is_up_to_date(now: Day, start: Day) -> Bool {
 fn pass_the_note(edit day: Day, players: [Player]) {
   // Unless a player leaves, the day goes on for as long as the holder has someone to pay.
   claim if succeeds { day.is_over() }
+  claim fails == ask failed _
   claim day.outset == old day.outset and day.owners == old day.owners
 
   // The journey is made of the payments that were settled on, each in the day as it then stood.
@@ -263,6 +274,7 @@ pub fn one_day(
   }
 
   claim sell_claims.calls.size <= 1 and pass_the_note.calls.size <= 1
+  claim fails == ask failed _
 
   names = names_of(players)
   Console.print(overview(town, [], purses, names))
