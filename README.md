@@ -40,7 +40,8 @@ You can type `ledger`, `help` or `quit` at any question. This is part of a day:
 - A payment takes exactly the note's value off that one debt. Nobody pays more than they owe, and
   no resident ends up richer or poorer.
 - A payment earns one commission for the claim's owner, whoever steered, and changes no other purse.
-- The note never stops while its holder has someone to pay, unless the game itself is cut short.
+- The note never stops while its holder has someone to pay, unless someone types `quit`, or the
+  input ends or can't be read.
 
 **The auction**
 - Every claim is sold, at the highest bid made for it. The buyer pays that, nobody else pays, and
@@ -51,7 +52,8 @@ You can type `ledger`, `help` or `quit` at any question. This is part of a day:
 - If the holder has more than one debt to pay, the player who has the turn chooses, and the turn
   passes to the next seat. If there's just one, nobody is asked and the turn stays.
 - The move that's played is the one that your answer was read as, or that the broker picked. You're
-  asked for a bid whenever you can afford to raise, and a move that's allowed is never refused.
+  asked for a bid whenever you can afford to raise, and a move that's allowed is never refused or
+  ignored.
 - A refused bid or payment changes nothing, and brokers only propose moves that are allowed.
 - A loop or a dead end that a broker names is one that the note could really take, starting with
   the broker's own payment. A loop would earn it more than an even share of the commissions, and
@@ -72,10 +74,11 @@ are handed over for printing. They take the reading of an answer as given, so th
 the `require` lines are checked at run time wherever the compiler can't rule a failure out.
 
 ## What's only tested
+- The amounts: a £20 note, a commission of 10 coins, and 50 coins to start with.
 - What a town is dealt: twelve different debts of £20 to £80, with everyone owing somebody.
 - The command line, the seating, the exit codes, and that the same answers give the same game.
 - Turning what you type into a bid, a name, or a request such as `help`.
-- How well the brokers play, and that they do spot loops and dead ends.
+- How well the brokers play, and that they do bid, and do spot loops and dead ends.
 - All that's printed, including whom a question is put to.
 
 test/audit.py plays the built program with random answers, and keeps books of its own. It checks
