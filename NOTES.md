@@ -1,7 +1,17 @@
 # Notes
 
 ## Open questions about the spec
-None.
+1. Should a broker ever bid more than a claim could earn? Today it may, since it also prices how the
+   claim would change everyone's steering. Up to 3% of sales go that way, and in
+   `Quill Pip --seed 94`, Pip pays 52 coins for a claim that could earn 10. The alternative is to
+   cap a bid at the lot's printed "could earn".
+2. Should a broker with the last word on a lot with no bids allow for who gets it free? Today it
+   imagines any rival getting it, though it's sure to be the opener. Allowing for that made no
+   broker stronger over 600 days, and would change about one seeded day in 15.
+3. Should names that only look alike be refused? Today `Ann` can sit with an `Ann` that has a
+   zero-width space in it, and a name can be wholly invisible. Case is compared by Unicode's default
+   rules, so the Turkish `IŞIK` and `Işık` count as two names. The alternative is to refuse these.
+4. Does the game need a proof that it never crashes or hangs? Today that's only tested.
 
 ## Rules that must always hold
 1. The note only moves along an unpaid debt of whoever holds it.
@@ -29,4 +39,5 @@ None.
 - A player who is named alone is joined by two brokers. Names have to differ by more than case.
 - An answer that's blank or makes no sense is asked for again. Only `quit` has to be typed in full.
 - A game that's cut short has no winner. The exit code is 0 after `quit`, 1 if the input ends or
-  can't be read, and 2 for a bad command line.
+  can't be read, 2 for a bad command line, 101 if the output can't be written, and 141 if it goes to
+  a pipe that's closed.
