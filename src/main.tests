@@ -99,6 +99,61 @@ test "brokers play a game by themselves, and the same one for the same seed" wit
   })
 }
 
+test "a broker that would open above what a lot could earn bids just that" with scenarios {
+  with_game(() => {
+    game = run_command("Quill Pip --seed 94")
+    expect game.exit_code == 0 and game.stdout.contains("""
+      Lot 12 of 12: the Tailor owes the Grocer £20, which could earn 10 coins.
+        Pip bids 10.
+        Quill passes.
+        Sold to Pip for 10 coins.
+      """)
+    expect game.stdout.ends_with("""
+        Quill      184     23         40      201
+        Pip        126     49         20       97
+
+      Quill wins with 201 coins.
+
+      """)
+    expect run_command("Pip Ann --seed 110", input: "quit\n").stdout.contains(
+      "could earn 10 coins.\n  Pip bids 10.\nAnn, you have 50 coins. Bid 11 or more, or pass?\n"
+    )
+  })
+}
+
+// Returns the first lot's bidding and sale, when Ann bids this amount and Bo passes.
+fn first_lot(args: Str, amount: Int) -> Text {
+  shown = run_command(args, input: "{amount}\npass\nquit\n").stdout
+  lot = shown.cut_text("\n\nLot 2 ").0.cut_text("which ").1 else panic("there's no first lot")
+  lot.lines().filter(line => not line.ends_with("?")).map(line => line.trim()).join(" ")
+}
+
+test "a broker raises as far as what a lot could earn, and no further" with scenarios {
+  with_game(() => {
+    expect first_lot("Ann Bo Pip --seed 16", 10)
+      == "could earn 10 coins. Ann bids 10. Bo passes. Pip passes. Sold to Ann for 10 coins."
+    expect first_lot("Ann Bo Quill --seed 177", 30)
+      == "could earn 30 coins. Ann bids 30. Bo passes. Quill passes. Sold to Ann for 30 coins."
+    expect first_lot("Ann Bo Sable --seed 342", 20)
+      == "could earn 20 coins. Ann bids 20. Bo passes. Sable passes. Sold to Ann for 20 coins."
+    expect first_lot("Ann Bo Sable --seed 342", 19)
+      == "could earn 20 coins. Ann bids 19. Bo passes. Sable bids 20. Sold to Sable for 20 coins."
+  })
+}
+
+test "what a lot could earn changes no lower bid, and doesn't limit a person" with scenarios {
+  with_game(() => {
+    // Quill thinks that this claim is worth more than 30, and opens with a share of that worth.
+    expect first_lot("Quill Ann Bo --seed 177", 45)
+      == "could earn 30 coins. Quill bids 19. Ann bids 45. Bo passes. Sold to Ann for 45 coins."
+
+    // Pip has to pass on the first lot, but skipping its guesses there would change its later bids.
+    shown = run_command("Ann Pip --seed 7 --days 1", input: "50\n").stdout
+    expect shown.lines().filter_map(line => line.strip_prefix("  Pip bids "))
+      == ["9.", "1.", "1.", "1.", "9.", "1.", "9."]
+  })
+}
+
 // Returns each day's ledger at dawn, without the purses.
 fn towns_in(game: CommandResult) -> List<Text> {
   game.stdout.split_text("=== Day ").list()[1..].map(day => "{day.cut_text(" Coins: ").0}")
