@@ -1,7 +1,7 @@
 // The computer players. They try their ideas out on copies of the day, under its own rules.
 import random
 import ./auction { Auction, pass }
-import ./day { Coins, Day, Seat, collected, commission }
+import ./day { Coins, Day, Seat, collected, commission, could_earn }
 import ./town { Resident, Town }
 
 // `foresight` is how many choices a broker looks ahead, counting everyone's. `nerve` is the
@@ -72,7 +72,9 @@ pub fn Broker.steer(self, day: Day) -> Plan {
 
 // Bids or passes for the auction's next bidder. The `first` seat will steer first.
 pub fn Broker.bid(self, auction: Auction, town: Town, first: Seat, edit rng: random.Rng) -> Coins {
+  require auction.lot() < town.debts.size
   claim auction.refusal(result) is none
+  claim result <= could_earn(town.debts[auction.lot()])
 
   worth = @worth_of_lot(auction, town, first, edit rng)
   limit = min(worth, auction.purses[auction.bidder()])

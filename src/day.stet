@@ -1,5 +1,5 @@
 // The part of a day when the note travels: whose turn it is, and who collects each commission.
-import ./town { Town, is_payment, note_value, options }
+import ./town { Debt, Town, is_payment, note_value, options }
 
 pub const commission = 10  // in coins
 
@@ -44,6 +44,13 @@ pub type Day {
 // One commission for each payment that went along a claim of this seat's.
 pub spec fn collected(journey: [Int], owners: [Seat], seat: Int) -> Int {
   commission * journey.count(debt => owners.get(debt) == seat)
+}
+
+// What the claim on a debt earns if all of the debt is paid, which is a commission for each note.
+pub fn could_earn(debt: Debt) -> Coins {
+  claim result * note_value == debt.owed * commission
+
+  debt.owed / note_value * commission
 }
 
 pub fn Day.new(

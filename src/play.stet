@@ -5,7 +5,7 @@ import system
 import ./answer
 import ./auction { Auction, Start, pass, spent }
 import ./broker { Broker }
-import ./day { Coins, Day, Seat, collected }
+import ./day { Coins, Day, Seat, collected, could_earn }
 import ./players { Player, names_of }
 import ./town { Town, options }
 import ./view
@@ -169,6 +169,13 @@ fn sell_claims(
   claim if succeeds { next_bid.calls.size == Auction.bid.calls.size }
   claim Auction.bid never failed
   claim fails == ask failed _
+
+  // No bid that's made in a broker's name is more than the claim could earn.
+  claim before Auction.bid(auction, amount) {
+    if players[auction.bidder()].broker is not none {
+      amount <= could_earn(town.debts[auction.lot()])
+    }
+  }
 
   var auction = Auction(purses, first)
   while auction.lot() < town.debts.size {

@@ -2,7 +2,7 @@
 import unicode
 import ./auction { Auction, Bid, Refusal, pass }
 import ./broker { Plan }
-import ./day { Coins, Day, Seat, commission }
+import ./day { Coins, Day, Seat, commission, could_earn }
 import ./town { Resident, Town, note_value }
 
 const journey_names_per_line = 8
@@ -57,7 +57,7 @@ pub fn purses(amounts: [Coins], names: [Text]) -> Text {
 pub fn lot(town: Town, number: Int) -> Text {
   debt = town.debts[number]
   "Lot {number + 1} of {town.debts.size}: the {debt.debtor.title} owes the {debt.creditor.title}"
-    + " £{debt.owed}, which could earn {coins(debt.owed / note_value * commission)}."
+    + " £{debt.owed}, which could earn {coins(could_earn(debt))}."
 }
 
 pub fn bid_question(auction: Auction, name: Str) -> Text {

@@ -150,9 +150,11 @@ def audit_auction(text, holder, purses, first):
     assert f"\n{list(purses)[first % len(purses)]} opens the bidding" in opening
     for number, (lot, debt) in enumerate(zip(lots, owed)):
         assert lot.startswith(f"{number + 1} of 12: the {debt[0]} owes the {debt[1]} "), lot
-        assert f"could earn {owed[debt] // NOTE * COMMISSION} coins." in lot, lot
+        could_earn = owed[debt] // NOTE * COMMISSION
+        assert f"could earn {could_earn} coins." in lot, lot
         audit_ledgers(lot, owed, owners, holder, purses)
         bids = audit_bids(lot, purses, first + number)
+        assert all(amount <= could_earn for name, amount in bids if name in BROKERS), lot
         winner, price = max(bids, key=lambda bid: bid[1])
         assert (f"Sold to {winner} for {price} coin" if price else f"free to {winner}.") in lot
         purses[winner] -= price
