@@ -76,8 +76,10 @@ pub fn Broker.bid(self, auction: Auction, town: Town, first: Seat, edit rng: ran
   claim auction.refusal(result) is none
   claim result <= could_earn(town.debts[auction.lot()])
 
+  // The worth counts how the claim would change the steering, so it can be more than it could earn.
   worth = @worth_of_lot(auction, town, first, edit rng)
-  limit = min(worth, auction.purses[auction.bidder()])
+  ceiling = min(could_earn(town.debts[auction.lot()]), auction.purses[auction.bidder()])
+  limit = min(worth, ceiling)
   if limit <= auction.best.amount { return pass }
 
   least = auction.best.amount + 1
