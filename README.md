@@ -47,6 +47,8 @@ You can type `ledger`, `help` or `quit` at any question. This is part of a day:
 - Every claim is sold, at the highest bid made for it. The buyer pays that, nobody else pays, and
   nobody can bid more than they have.
 - Every seat speaks exactly once on each lot, in order, and each lot is opened by the next seat.
+- No broker bids more for a claim than it could earn, which is a commission for each note that's
+  owed. You may: your bid is only refused if it's too low or you can't afford it.
 
 **Turns and moves**
 - If the holder has more than one debt to pay, the player who has the turn chooses, and the turn
@@ -79,8 +81,9 @@ the `require` lines are checked at run time wherever the compiler can't rule a f
 - The command line, the seating, the exit codes, and that the same answers give the same game.
 - Turning what you type into a bid, a name, or a request such as `help`.
 - How well the brokers play, and that they do bid, and do spot loops and dead ends.
+- That a broker who would bid more than a claim could earn bids exactly that much, if it's enough.
 - All that's printed, including whom a question is put to.
 
 test/audit.py plays the built program with random answers, and keeps books of its own. It checks
-each answer against the move that follows, and the printed ledgers, plans and accounts against
-those books.
+each answer against the move that follows, each broker's bid against the printed "could earn", and
+the printed ledgers, plans and accounts against those books.
