@@ -18,6 +18,12 @@ None.
 10. A choice passes the turn to the next seat. A payment with no choice in it uses no turn.
 11. No broker ever bids more for a claim than it could earn, which is the amount printed for the lot.
 12. A person's bid is only refused if it's too low or they can't afford it.
+13. Asking for the odds, or playing with `--coach`, never changes the game: the towns, the brokers'
+    moves, the purses and the turns are the same without.
+14. A chance is 0% only if no journey from here does it, and 100% only if every journey does. No
+    average is more than the claim could still earn.
+15. In the coach's review, each player's costs and earnings add up to their "spent" and "collected"
+    in the accounts.
 
 ## Other rules
 - Debts are £20 to £80. Nobody owes the same creditor two debts, though two may owe each other.
@@ -30,6 +36,9 @@ None.
   the opener would.
 - A broker calls a loop profitable if it would collect more than an even share of the commissions
   on it. It only announces a dead end that's at most four payments away.
+- Each average and chance is rounded by itself, so the printed ones needn't add up: the chances of
+  keeping the note can come to 101%, and an average at dusk can differ from the sum of its rows.
+- The coach says "coins" after any average, even 1.0.
 - A tie for the most coins is a shared win.
 - A seed gives the same towns whoever plays, and the same game if the players and answers are the same.
 - A player who is named alone is joined by two brokers.
