@@ -94,3 +94,10 @@ pub fn Town.pay(edit self, debt: Int) {
   @debts[debt].owed -= note_value
   @holder = @debts[debt].creditor
 }
+
+// Returns the town as it would be if this debt were paid.
+pub fn Town.after(self, debt: Int) -> Town {
+  var next = copy self
+  next.pay(debt) catch _ { panic("the debt is payable") }
+  next
+}

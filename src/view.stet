@@ -86,8 +86,7 @@ pub fn steer_question(day: Day, names: [Text]) -> Text {
   var rows = List<List<Text>>()
   for at in day.town.payable() {
     debt = day.town.debts[at]
-    var after = copy day.town
-    after.pay(at) catch _ { panic("the debt is payable") }
+    after = day.town.after(at)
     onward = after.payable().map(next => {
       "{after.debts[next].creditor.title} ({names[day.owners[next]]})"
     })
