@@ -66,9 +66,126 @@ test "the ledger and the rules can be asked for at any question" with scenarios 
   })
 }
 
+test "the odds can be asked for at a bid, and the question is put again" with scenarios {
+  with_game(() => {
+    shown = run_command("Ann Bo --seed 15", input: "odds\nquit\n").stdout
+    expect shown.contains("\nYou can also type \"ledger\", \"odds\", \"help\" or \"quit\".\n")
+    expect shown.contains("""
+      Ann, you have 50 coins. Bid 1 or more, or pass?
+      If every choice from here on were made at random:
+        claim            owed  owner  chance  average
+        Baker → Doctor    £60            73%     12.7
+        Baker → Miller    £60            87%     13.8
+        Doctor → Baker    £40            43%      6.0
+        Doctor → Farmer   £80            57%      6.8
+        Farmer → Miller   £40            57%      6.7
+        Grocer → Tailor   £60            38%      3.8
+        Miller → Baker    £20            68%      6.8
+        Miller → Smith    £20            75%      7.5
+        Miller → Tailor   £40           100%     16.2
+        Smith → Baker     £60            38%      3.8
+        Smith → Grocer    £20            38%      3.8
+        Tailor → Baker    £20           100%     10.0
+      Who keeps the note: Farmer <1%, Tailor >99%.
+      Average at dusk: Ann 50.0, Bo 50.0.
+      Ann, you have 50 coins. Bid 1 or more, or pass?
+      """)
+  })
+}
+
+test "the odds count the lots that are sold, and not a bid on the one for sale" with scenarios {
+  with_game(() => {
+    game = run_command("Ann Bo --seed 5", input: "4\npass\n6\n7\n3\no\noddss\n3\n OD \nquit\n")
+    expect game.stdout.count("""
+      If every choice from here on were made at random:
+        claim            owed  owner  chance  average
+        Baker → Tailor    £40  Ann      >99%     19.8
+        Doctor → Grocer   £40  Ann       68%      8.6
+        Doctor → Miller   £60            64%      9.1
+        Farmer → Baker    £60            85%     11.3
+        Farmer → Grocer   £80            64%     11.3
+        Grocer → Farmer   £60            71%     12.6
+        Grocer → Miller   £80            70%     14.1
+        Miller → Baker    £60            71%      8.5
+        Miller → Doctor   £60            46%      7.7
+        Miller → Smith    £40            49%      6.9
+        Smith → Grocer    £60            49%      6.9
+        Tailor → Doctor   £20           >99%     10.0
+      Who keeps the note: Grocer 1%, Tailor 99%.
+      Average at dusk: Ann 67.4, Bo 50.0.
+      Bo, you have 50 coins. Bid 4 or more, or pass?
+      """)
+      == 2
+    expect game.stdout.count("Type a number of coins") == 1
+    expect game.stdout.contains("You have to bid more than 3.")
+  })
+}
+
+test "the odds at a steering question have a line for each creditor" with scenarios {
+  with_game(() => {
+    input = "2\npass\npass\n".repeat(12) + "odds\nd\nt\nb\nt\no\nquit\n"
+    shown = run_command("Ann Bo Cy --seed 7 --days 1", input: input).stdout
+    expect shown.contains("""
+      Who keeps the note: Miller 79%, Smith 21%.
+      Average at dusk: Ann 71.1, Bo 76.0, Cy 70.7.
+      Average at dusk if the Farmer is paid: Ann 70.2, Bo 78.4, Cy 74.4.
+      Average at dusk if the Tailor is paid: Ann 72.0, Bo 73.5, Cy 67.1.
+      Ann, whom should the Smith pay?
+      """)
+    expect shown.contains("""
+      Who keeps the note: Miller 81%, Smith 19%.
+      Average at dusk: Ann 72.1, Bo 82.5, Cy 77.2.
+      Average at dusk if the Baker is paid: Ann 71.4, Bo 90.5, Cy 77.6.
+      Average at dusk if the Doctor is paid: Ann 72.8, Bo 74.5, Cy 76.8.
+      Ann, whom should the Tailor pay?
+      """)
+  })
+}
+
+test "the odds have a row for a debt that's out of reach, but not one that's paid" with scenarios {
+  with_game(() => {
+    game = run_command("Ann Bo --days 1 --seed 0", input: "pass\n".repeat(24) + "b\nodds\nquit\n")
+    expect game.stdout.contains("""
+      If every choice from here on were made at random:
+        claim            owed  owner  chance  average
+        Doctor → Miller   £60  Ann       57%     10.0
+        Farmer → Doctor   £60  Bo        25%      2.5
+        Farmer → Miller   £40  Ann       25%      2.5
+        Grocer → Baker    £60  Bo        96%      9.6
+        Grocer → Farmer   £20  Ann       50%      5.0
+        Miller → Doctor   £60  Bo        47%      7.9
+        Miller → Grocer   £20  Ann       62%      6.2
+        Miller → Smith    £40  Bo        72%      8.4
+        Smith → Grocer    £60  Ann       72%      8.4
+        Tailor → Miller   £20  Bo         0%      0.0
+      Who keeps the note: Baker 96%, Doctor 4%.
+      Average at dusk: Ann 92.1, Bo 98.4.
+      Average at dusk if the Doctor is paid: Ann 100.3, Bo 106.7.
+      Average at dusk if the Grocer is paid: Ann 88.8, Bo 91.3.
+      Average at dusk if the Smith is paid: Ann 87.2, Bo 97.3.
+      """)
+  })
+}
+
+test "asking for the odds changes nothing else in a game" with scenarios {
+  with_game(() => {
+    args = "Ann Quill --seed 1234 --days 1"
+    input = "odds\n10\n5\n20\n10\n4\n2\n4\nodds\n5\n6\n1\n4\n7\nodds\ng\nb\n"
+    asked = run_command(args, input: input)
+    expect asked.exit_code == 0 and asked.stdout.count("If every choice") == 3
+    expect events(asked) == events(run_command(args, input: input.replace("odds\n", "")))
+  })
+}
+
+// Returns the lines that tell of the towns, the moves, the purses and the winner.
+fn events(game: CommandResult) -> List<Str> {
+  words = ["owes", "bids", "passes.", "Sold", "sends", "spots", "makes", "pays", "Coins:", "wins"]
+  game.stdout.lines().filter(line => line.words().any(word => words.has(word)))
+}
+
 test "only quit has to be typed in full" with scenarios {
   with_game(() => {
-    expect ann_and_bo("l\nh\n?\nquit\n") == ann_and_bo("ledger\nhelp\nhelp\n QUIT \n")
+    expect ann_and_bo("l\no\nh\n?\nquit\n") == ann_and_bo("ledger\nodds\nhelp\nhelp\n QUIT \n")
     expect ann_and_bo("q\nqui\n3\nquit\n").stdout.contains("  Ann bids 3.\n")
   })
 }

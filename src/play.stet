@@ -6,6 +6,7 @@ import ./answer
 import ./auction { Auction, Start, pass, spent }
 import ./broker { Broker }
 import ./day { Coins, Day, Seat, collected, could_earn }
+import ./odds { Odds }
 import ./players { Player, names_of }
 import ./town { Town, options }
 import ./view
@@ -14,11 +15,15 @@ import ./view
 pub type Stop = quit | input_ended
 
 spec fn is_request(line: Str) -> Bool {
-  answer.abbreviates(line, "ledger") or answer.abbreviates(line, "help") or line == "?"
+  answer.abbreviates(line, "ledger")
+    or answer.abbreviates(line, "odds")
+    or answer.abbreviates(line, "help")
+    or line == "?"
 }
 
 // Asks until the player types something other than a request for information, and returns that.
-fn ask(question: Str, ledger: Str) -> Text {
+// The odds are only worked out if they're asked for.
+fn ask(question: Str, ledger: Str, forecast: fn() -> Text) -> Text {
   claim if succeeds {
     last io.read_stdin_line returned some(typed) and result == answer.tidy(typed)
   }
@@ -44,6 +49,8 @@ fn ask(question: Str, ledger: Str) -> Text {
     if line == "quit" { fail Stop.quit }
     if answer.abbreviates(line, "ledger") {
       Console.print(ledger)
+    } else if answer.abbreviates(line, "odds") {
+      Console.print(forecast())
     } else if answer.abbreviates(line, "help") or line == "?" {
       Console.print(view.help())
     } else {
@@ -61,7 +68,7 @@ fn ask_for_bid(auction: Auction, town: Town, names: [Text]) -> Coins {
 
   // The bid is the one that was typed, and only an answer that isn't allowed is asked for again.
   claim if succeeds { last ask returned line and answer.bid(line) == result }
-  claim before ask(_, _) {
+  claim before ask(_, _, _) {
     every ask returned line {
       if answer.bid(line) is some(amount) { auction.refusal(amount) is not none }
     }
@@ -71,7 +78,10 @@ fn ask_for_bid(auction: Auction, town: Town, names: [Text]) -> Coins {
 
   question = view.bid_question(auction, names[auction.bidder()])
   loop {
-    line = ask(question, overview(town, auction.owners, auction.purses, names))
+    line = ask(question, overview(town, auction.owners, auction.purses, names), () => {
+      view.forecast(Odds(town), auction.owners, auction.purses, names)
+    })
+
     amount = answer.bid(line) else {
       Console.print("Type a number of coins that you can afford, or \"pass\".")
       continue
@@ -91,7 +101,7 @@ fn ask_for_payment(day: Day, names: [Text]) -> Int {
     last ask returned line and answer.resident(line) == day.town.debts[result].creditor
   }
 
-  claim before ask(_, _) {
+  claim before ask(_, _, _) {
     every ask returned line {
       every at, debt in day.town.debts {
         if day.town.can_pay(at) { answer.resident(line) != debt.creditor }
@@ -102,8 +112,13 @@ fn ask_for_payment(day: Day, names: [Text]) -> Int {
   claim fails == ask failed _
 
   town = day.town
+  question = view.steer_question(day, names)
   loop {
-    line = ask(view.steer_question(day, names), overview(town, day.owners, day.purses, names))
+    line = ask(question, overview(town, day.owners, day.purses, names), () => {
+      view.forecast(Odds(town), day.owners, day.purses, names)
+        + "\n{view.forecast_by_creditor(day, names)}"
+    })
+
     creditor = answer.resident(line) else {
       Console.print("Type a creditor's name, or its first letter.")
       continue
@@ -298,7 +313,7 @@ pub fn one_day(
 }
 
 test "a request can't be mistaken for a move" {
-  word = each("ledger", "help", "?")
+  word = each("ledger", "odds", "help", "?")
   for size in 1..=word.size {
     expect answer.bid(word[..size]) is none and answer.resident(word[..size]) is none
   }

@@ -3,7 +3,8 @@ import unicode
 import ./auction { Auction, Bid, Refusal, pass }
 import ./broker { Plan }
 import ./day { Coins, Day, Seat, commission, could_earn }
-import ./town { Resident, Town, note_value }
+import ./odds { Average, Chance, Odds, at_dusk_if_paid }
+import ./town { Debt, Resident, Town, note_value }
 
 const journey_names_per_line = 8
 
@@ -15,7 +16,7 @@ pub fn help() -> Text {
     choosing whom the holder pays. The day ends when the note reaches someone who
     owes nothing, and the claims that are left are worthless. The most coins wins.
     Type a number or "pass" to bid, and a name or its initial to steer the note.
-    You can also type "ledger", "help" or "quit".
+    You can also type "ledger", "odds", "help" or "quit".
     """
 }
 
@@ -96,6 +97,56 @@ pub fn steer_question(day: Day, names: [Text]) -> Text {
   }
 
   "{names[day.turn]}, whom should the {day.town.holder.title} pay?\n{lines(rows)}"
+}
+
+fn tenths(amount: Average) -> Text { "{amount / 10}.{amount % 10}" }
+
+fn percent(chance: Chance) -> Text {
+  match chance {
+    :percent(number) => "{number}%"
+    :almost_never => "<1%"
+    :almost_always => ">99%"
+  }
+}
+
+fn claim_on(debt: Debt) -> Text { route([debt.debtor, debt.creditor]) }
+
+fn averages(amounts: [Average], names: [Text]) -> Text {
+  List.filled_by(names.size, seat => "{names[seat]} {tenths(amounts[seat])}").join(", ")
+}
+
+// Shows the odds of each unpaid debt, with the owners of the claims sold so far.
+pub fn forecast(odds: Odds, owners: [Seat], amounts: [Coins], names: [Text]) -> Text {
+  var rows: List<List<Text>> = [["", "claim", "owed", "owner", "chance", "average"]]
+  for at, debt in odds.town.debts {
+    if debt.owed == 0 { continue }
+    owner = if owners.get(at) is some(seat) { names[seat] } else { "" }
+    chance = percent(odds.chance_of_earning(at))
+    rows.push(["", claim_on(debt), "£{debt.owed}", owner, chance, tenths(odds.average(at))])
+  }
+
+  var keepers = List<Text>()
+  for resident in Resident.all {
+    chance = odds.chance_of_keeping(resident)
+    if chance != :percent(0) { keepers.push("{resident.title} {percent(chance)}") }
+  }
+
+  """
+    If every choice from here on were made at random:
+    {lines(rows, [:left, :left, :right, :left, :right, :right])}
+    Who keeps the note: {keepers.join(", ")}.
+    Average at dusk: {averages(odds.at_dusk(owners, amounts), names)}.
+    """
+}
+
+// Has a line for each of the holder's creditors.
+pub fn forecast_by_creditor(day: Day, names: [Text]) -> Text {
+  day.town.payable()
+    .map(debt => {
+      "Average at dusk if the {day.town.debts[debt].creditor.title} is paid:"
+        + " {averages(at_dusk_if_paid(day, debt), names)}."
+    })
+    .join("\n")
 }
 
 pub fn plan(chosen: Plan, town: Town, name: Str) -> Text {
