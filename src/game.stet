@@ -10,10 +10,10 @@ pub type DayCount = Int where it >= 1
 
 const starting_purse: Coins = 50
 
-pub fn run(players: [Player], days: DayCount, seed: Int) {
+pub fn run(players: [Player], days: DayCount, seed: Int, is_coached: Bool) {
   // Each day is played in a newly dealt town, with the purses that the day before ended with, and
   // with the next seat going first.
-  claim before play.one_day(town, purses, first, seated, _) {
+  claim before play.one_day(town, purses, first, seated, _, _) {
     last deal.town_at_dawn returned town
       and deal.town_at_dawn.calls.size == play.one_day.calls.size + 1
       and seated == players
@@ -61,7 +61,7 @@ pub fn run(players: [Player], days: DayCount, seed: Int) {
 
     Console.print("\n=== Day {number + 1} of {days} ===")
     town = deal.town_at_dawn(edit towns)
-    purses = play.one_day(town, purses, number % players.size, players, edit guesses)
+    purses = play.one_day(town, purses, number % players.size, players, is_coached, edit guesses)
   }
 
   Console.print("\n{view.verdict(winners(purses), purses, names_of(players))}")

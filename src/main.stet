@@ -9,6 +9,7 @@ data Options {
   players: List<Text>,      // people's names, or the brokers Pip (easy), Quill and Sable (hard)
   days: game.DayCount = 3,  // how many days to play
   seed: Int?,               // deal the same towns as another game with this seed
+  coach: Bool,              // show the odds unasked, and review the claims each evening
 }
 
 Options is cli.Cli { players as "PLAYER" }
@@ -23,7 +24,7 @@ fn main() -> u8 {
   }
 
   seed = options.seed else Random.below(1_000_000)
-  game.run(seated, options.days, seed) catch e {
+  game.run(seated, options.days, seed, options.coach) catch e {
     return match e {
       play.Stop(:quit) => {
         Console.print("You leave town with the game unfinished.")

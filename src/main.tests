@@ -183,6 +183,76 @@ fn events(game: CommandResult) -> List<Str> {
   game.stdout.lines().filter(line => line.words().any(word => words.has(word)))
 }
 
+fn coached_day() -> CommandResult {
+  input = "15\npass\n7\n9\npass\n10\n11\n6\npass\n5\n1\n7\nb\nodds\nzzz\nb\n"
+  run_command("--coach --seed 5 --days 1", input: input)
+}
+
+test "the coach gives each lot's figures once" with scenarios {
+  with_game(() => {
+    shown = coached_day().stdout
+    expect shown.count("It averages") == 12 and shown.contains("""
+      Lot 1 of 12: the Baker owes the Tailor £40, which could earn 20 coins.
+        It averages 19.8 coins, and its chance of earning is >99%.
+      Player, you have 50 coins. Bid 1 or more, or pass?
+        Player bids 15.
+        Pip bids 16.
+        Quill bids 17.
+        Sold to Quill for 17 coins.
+
+      Lot 2 of 12: the Doctor owes the Grocer £40, which could earn 20 coins.
+        It averages 8.6 coins, and its chance of earning is 68%.
+        Pip bids 9.
+      """)
+    expect run_command("--coach", input: "x\nodds\nquit\n").stdout.count("It averages") == 1
+  })
+}
+
+test "the coach compares the creditors each time that a person is asked" with scenarios {
+  with_game(() => {
+    shown = coached_day().stdout
+    expect shown.count("""
+      Player, whom should the Farmer pay?
+        Baker   £40 (Quill)  then on to Tailor (Quill)
+        Grocer  £80 (Pip)    then on to Farmer (Player) or Miller (Pip)
+      Average at dusk if the Baker is paid: Player 34.0, Pip 15.0, Quill 50.0.
+      Average at dusk if the Grocer is paid: Player 60.4, Pip 43.3, Quill 49.5.
+      """)
+      == 3
+
+    // That's four questions and one request, and nothing for a broker or a forced payment.
+    expect shown.count("Average at dusk if") == 2 * 5
+  })
+}
+
+test "the coach copes with a town of long journeys" with scenarios {
+  with_game(() => {
+    game = run_command("Ann Bo --coach --seed 12219", input: "pass\n".repeat(24) + "odds\nquit\n")
+    expect game.stdout.count("""
+      Average at dusk if the Baker is paid: Ann 211.6, Bo 189.6.
+      Average at dusk if the Miller is paid: Ann 216.5, Bo 203.4.
+      Average at dusk if the Smith is paid: Ann 220.9, Bo 207.8.
+      """)
+      == 3
+    expect game.stdout.contains("""
+        Tailor → Baker    £60  Ann      100%     27.2
+        Tailor → Doctor   £60  Bo        99%     25.7
+      Who keeps the note: Baker 100%.
+      Average at dusk: Ann 216.3, Bo 200.3.
+      """)
+  })
+}
+
+test "the coach changes nothing else in a game" with scenarios {
+  with_game(() => {
+    args = "{each("Pip Quill Sable", "Ann Quill")} --seed 146 --days 2"
+    input = "3\npass\nb\nd\nf\ng\nm\ns\nt\n".repeat(100)
+    plain = run_command(args, input: input)
+    expect plain.exit_code == 0 and not plain.stdout.lower_ascii().contains("average")
+    expect events(run_command("--coach {args}", input: input)) == events(plain)
+  })
+}
+
 test "only quit has to be typed in full" with scenarios {
   with_game(() => {
     expect ann_and_bo("l\no\nh\n?\nquit\n") == ann_and_bo("ledger\nodds\nhelp\nhelp\n QUIT \n")

@@ -92,7 +92,7 @@ fn ask_for_bid(auction: Auction, town: Town, names: [Text]) -> Coins {
   }
 }
 
-fn ask_for_payment(day: Day, names: [Text]) -> Int {
+fn ask_for_payment(day: Day, names: [Text], is_coached: Bool) -> Int {
   claim if succeeds { day.town.can_pay(result) }
 
   // The note goes to the creditor who was named, and only a name that isn't allowed is asked for
@@ -112,7 +112,8 @@ fn ask_for_payment(day: Day, names: [Text]) -> Int {
   claim fails == ask failed _
 
   town = day.town
-  question = view.steer_question(day, names)
+  var question = view.steer_question(day, names)
+  if is_coached { question += "\n{view.forecast_by_creditor(day, names)}" }
   loop {
     line = ask(question, overview(town, day.owners, day.purses, names), () => {
       view.forecast(Odds(town), day.owners, day.purses, names)
@@ -168,6 +169,7 @@ fn sell_claims(
   purses: [Coins],
   first: Seat,
   players: [Player],
+  coaching: Odds?,
   edit rng: random.Rng,
 ) -> Auction {
   // The auction starts with the purses at dawn, and sells every claim.
@@ -195,6 +197,7 @@ fn sell_claims(
   var auction = Auction(purses, first)
   while auction.lot() < town.debts.size {
     Console.print("\n{view.lot(town, auction.lot())}")
+    if coaching is some(odds) { Console.print(view.lot_forecast(odds, auction.lot())) }
     loop {
       name = players[auction.bidder()].name
       amount = next_bid(auction, town, first, players, edit rng)
@@ -210,7 +213,7 @@ fn sell_claims(
   auction
 }
 
-fn next_payment(day: Day, players: [Player]) -> Int {
+fn next_payment(day: Day, players: [Player], is_coached: Bool) -> Int {
   require not day.is_over() and players.size == day.purses.size
   claim if succeeds { day.town.can_pay(result) }
 
@@ -229,7 +232,7 @@ fn next_payment(day: Day, players: [Player]) -> Int {
 
   if day.forced_payment() is some(debt) { return debt }
   player = players[day.turn]
-  broker = player.broker else return ask_for_payment(day, names_of(players))
+  broker = player.broker else return ask_for_payment(day, names_of(players), is_coached)
   plan = broker.steer(day)
   Console.print(view.plan(plan, day.town, player.name))
   plan.debt
@@ -242,18 +245,18 @@ spec fn is_up_to_date(now: Day, start: Day) -> Bool {
     and now.journey == start.journey + next_payment.calls.filter_map(call => call.result)
 }
 
-fn pass_the_note(edit day: Day, players: [Player]) {
+fn pass_the_note(edit day: Day, players: [Player], is_coached: Bool) {
   // Unless a player leaves, the day goes on for as long as the holder has someone to pay.
   claim if succeeds { day.is_over() }
   claim fails == ask failed _
   claim day.outset == old day.outset and day.owners == old day.owners
 
   // The journey is made of the payments that were settled on, each in the day as it then stood.
-  claim before next_payment(now, seated) { seated == players and is_up_to_date(now, old day) }
+  claim before next_payment(now, seated, _) { seated == players and is_up_to_date(now, old day) }
   claim if succeeds { is_up_to_date(day, old day) }
 
   while not day.is_over() {
-    debt = next_payment(day, players)
+    debt = next_payment(day, players, is_coached)
     day.pay(debt) catch _ { panic("the payment was checked") }
     Console.print(view.payment(day, debt, names_of(players)))
   }
@@ -266,11 +269,12 @@ pub fn one_day(
   purses: [Coins],
   first: Seat,
   players: [Player],
+  is_coached: Bool,
   edit rng: random.Rng,
 ) -> List<Coins> {
   // The note sets out with the owners and purses that the auction ended with, and with everyone in
   // the seat that they bid from.
-  claim before pass_the_note(day, seated) {
+  claim before pass_the_note(day, seated, _) {
     last sell_claims(town, purses, first, players) returned auction
       and seated == players
       and day.town == town
@@ -285,7 +289,7 @@ pub fn one_day(
   claim if succeeds {
     result.size == purses.size
       and last sell_claims returned auction
-      and any pass_the_note(day, _) returned _ {
+      and any pass_the_note(day, _, _) returned _ {
         day.is_over() and day.outset.town == town and every seat, purse in result {
           purse
             == purses[seat]
@@ -301,12 +305,13 @@ pub fn one_day(
   names = names_of(players)
   Console.print(overview(town, [], purses, names))
   Console.print("{names[first]} opens the bidding, and will steer first.")
-  auction = sell_claims(town, purses, first, players, edit rng)
+  coaching: Odds? = if is_coached { Odds(town) } else { none }
+  auction = sell_claims(town, purses, first, players, coaching, edit rng)
 
   var day = Day(town, auction.owners, auction.purses, first)
   Console.print("\nThe claims are sold, and the note sets out.")
   Console.print("{overview(town, day.owners, day.purses, names)}\n")
-  pass_the_note(edit day, players)
+  pass_the_note(edit day, players, is_coached)
 
   Console.print("\n{view.dusk(day)}\n\n{view.accounts(purses, auction, day, names)}")
   day.purses

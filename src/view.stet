@@ -139,6 +139,11 @@ pub fn forecast(odds: Odds, owners: [Seat], amounts: [Coins], names: [Text]) -> 
     """
 }
 
+pub fn lot_forecast(odds: Odds, number: Int) -> Text {
+  "  It averages {tenths(odds.average(number))} coins, and its chance of earning is"
+    + " {percent(odds.chance_of_earning(number))}."
+}
+
 // Has a line for each of the holder's creditors.
 pub fn forecast_by_creditor(day: Day, names: [Text]) -> Text {
   day.town.payable()
