@@ -14,13 +14,13 @@ pub data Start { purses: List<Coins>, opener: Seat }
 pub type Auction {
   pub readonly purses: List<Coins>,
   pub readonly owners: List<Seat> = [],  // who bought each lot so far
+  pub readonly sales: List<Bid> = [],    // the bid that won each lot
   pub readonly best: Bid,                // until someone bids, the opener has the lot for nothing
   opener: Seat,
   spoken: Size = 0,  // how many have bid or passed on this lot
 
   pub readonly start: ProofOnly<Start>,
   pub readonly heard: ProofOnly<List<Bid>> = proof_only([]),  // each bid or pass on this lot
-  pub readonly sales: ProofOnly<List<Bid>> = proof_only([]),  // the bid that won each lot
 }
   claim @opener < @purses.size and @spoken < @purses.size
   claim every owner in @owners { owner < @purses.size }
@@ -139,10 +139,10 @@ pub fn Auction.bid(edit self, amount: Coins) -> Bid? {
   won = @best
   @purses[won.seat] -= won.amount
   @owners.push(won.seat)
+  @sales.push(won)
   @opener = (@opener + 1) % @purses.size
   @spoken = 0
   @heard = proof_only([])
-  @sales = proof_only(@sales + [won])
   @best = Bid { seat: @opener, amount: 0 }
   won
 }

@@ -243,6 +243,48 @@ test "the coach copes with a town of long journeys" with scenarios {
   })
 }
 
+test "the coach reviews the claims after the accounts" with scenarios {
+  with_game(() => {
+    expect coached_day().stdout.ends_with("""
+        Quill        50     40         40       50
+
+      How the claims did:
+        claim            owner   cost  average  earned  profit
+        Baker → Tailor   Quill     17     19.8      20       3
+        Doctor → Grocer  Pip        9      8.6      10       1
+        Doctor → Miller  Player     7      9.1       0      -7
+        Farmer → Baker   Quill     13     11.3      20       7
+        Farmer → Grocer  Pip        9     11.3       0      -9
+        Grocer → Farmer  Player    10     12.6      10       0
+        Grocer → Miller  Pip       27     14.1       0     -27
+        Miller → Baker   Player     6      8.5       0      -6
+        Miller → Doctor  Quill     10      7.7       0     -10
+        Miller → Smith   Player     5      6.9       0      -5
+        Smith → Grocer   Player     1      6.9       0      -1
+        Tailor → Doctor  Player     7     10.0      10       3
+
+      Quill wins with 50 coins.
+
+      """)
+  })
+}
+
+test "the coach reviews each day, even for brokers, and a free claim cost 0" with scenarios {
+  with_game(() => {
+    shown = run_command("Pip Quill Sable --coach --seed 146 --days 2").stdout
+    expect shown.count("How the claims did:") == 2 and shown.count("It averages") == 24
+    expect not shown.contains("Average at dusk")
+    expect shown.ends_with("""
+        Smith → Grocer   Quill     0      4.4       0       0
+        Smith → Tailor   Quill     7      5.2      10       3
+        Tailor → Farmer  Sable     7     10.0      10       3
+
+      Quill wins with 80 coins.
+
+      """)
+  })
+}
+
 test "the coach changes nothing else in a game" with scenarios {
   with_game(() => {
     args = "{each("Pip Quill Sable", "Ann Quill")} --seed 146 --days 2"

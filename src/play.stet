@@ -314,6 +314,10 @@ pub fn one_day(
   pass_the_note(edit day, players, is_coached)
 
   Console.print("\n{view.dusk(day)}\n\n{view.accounts(purses, auction, day, names)}")
+  if coaching is some(odds) {
+    Console.print("\n{view.claims_review(odds, auction, day, names)}")
+  }
+
   day.purses
 }
 

@@ -4,6 +4,7 @@ import ./auction { Auction, Bid, Refusal, pass }
 import ./broker { Plan }
 import ./day { Coins, Day, Seat, commission, could_earn }
 import ./odds { Average, Chance, Odds, at_dusk_if_paid }
+import ./review
 import ./town { Debt, Resident, Town, note_value }
 
 const journey_names_per_line = 8
@@ -194,6 +195,24 @@ pub fn accounts(dawn: [Coins], auction: Auction, day: Day, names: [Text]) -> Tex
   }
 
   lines(rows, [:left, :left, :right, :right, :right, :right])
+}
+
+// Reviews every claim, given the odds at the auction.
+pub fn claims_review(odds: Odds, auction: Auction, day: Day, names: [Text]) -> Text {
+  var rows: List<List<Text>> = [["", "claim", "owner", "cost", "average", "earned", "profit"]]
+  for at, outcome in review.outcomes(auction, day) {
+    rows.push([
+      "",
+      claim_on(day.town.debts[at]),
+      names[outcome.owner],
+      "{outcome.cost}",
+      tenths(odds.average(at)),
+      "{outcome.earned}",
+      "{outcome.earned - outcome.cost}",
+    ])
+  }
+
+  "How the claims did:\n{lines(rows, [:left, :left, :left, :right, :right, :right, :right])}"
 }
 
 pub fn verdict(winners: [Seat], amounts: [Coins], names: [Text]) -> Text {
