@@ -1,5 +1,6 @@
 // A whole game: several days, each with new debts, and purses that carry over.
 import random
+import ./broker { Broker }
 import ./day { Coins, Seat }
 import ./deal
 import ./play
@@ -33,6 +34,9 @@ pub fn run(players: [Player], days: DayCount, seed: Int, is_coached: Bool) {
       rng == random.stream(seed, 0)
     }
   }
+
+  // Nothing else draws a random number, so the odds and the coach can't disturb a broker's guesses.
+  claim never uses random.Rng.next except [deal.town_at_dawn, Broker.bid]
 
   // The winners are named once every day has been played, by the purses at the last dusk.
   claim before view.verdict(named, purses, _) {

@@ -299,6 +299,11 @@ pub fn one_day(
       }
   }
 
+  // The review is of the same auction and day as the accounts, and has the odds at dawn.
+  claim before view.claims_review(odds, auction, day, _) {
+    odds.town == town and last view.accounts(auction.start.purses, auction, day) returned _
+  }
+
   claim sell_claims.calls.size <= 1 and pass_the_note.calls.size <= 1
   claim fails == ask failed _
 

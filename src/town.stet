@@ -97,6 +97,8 @@ pub fn Town.pay(edit self, debt: Int) {
 
 // Returns the town as it would be if this debt were paid.
 pub fn Town.after(self, debt: Int) -> Town {
+  claim is_payment(self, result, debt)
+
   var next = copy self
   next.pay(debt) catch _ { panic("the debt is payable") }
   next

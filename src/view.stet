@@ -199,6 +199,8 @@ pub fn accounts(dawn: [Coins], auction: Auction, day: Day, names: [Text]) -> Tex
 
 // Reviews every claim, given the odds at the auction.
 pub fn claims_review(odds: Odds, auction: Auction, day: Day, names: [Text]) -> Text {
+  proved require day.owners == auction.owners and day.outset.purses == auction.purses
+
   var rows: List<List<Text>> = [["", "claim", "owner", "cost", "average", "earned", "profit"]]
   for at, outcome in review.outcomes(auction, day) {
     rows.push([
