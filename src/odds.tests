@@ -107,3 +107,19 @@ test "a holder may owe anyone from one creditor to the whole town" {
   odds = Odds(Town(creditors.map(creditor => Debt { debtor: :baker, creditor, owed: 20 }), :baker))
   expect odds.average(0) == [100, 50, 33, 25, 20, 17][creditors.size - 1]
 }
+
+test "the largest debts are no trouble, even when there are many loops" {
+  // The first has the most positions of 2,500 towns that were tried. The second has the widest
+  // choice.
+  shortcuts: List<(Int, Int)> =
+    each([(0, 2), (0, 3), (0, 6), (2, 0), (3, 0)], [(0, 2), (0, 3), (0, 4), (0, 5), (0, 6)])
+  ring = List.filled_by(7, at => (Int(at), Int((at + 1) % 7)))
+  debts = (ring + shortcuts).map(((from, to)) => {
+    Debt { debtor: Resident.all[from], creditor: Resident.all[to], owed: 80 }
+  })
+
+  // The Doctor only gets the note from the Baker, and can always pass it on.
+  odds = Odds(Town(debts, :baker))
+  expect 0 < odds.average(0) < 400 and odds.average(1) == odds.average(0)
+  expect odds.chance_of_keeping(:doctor) == :percent(0)
+}

@@ -8,12 +8,16 @@ import os
 import random
 import re
 import subprocess
+from collections import Counter
+from fractions import Fraction
+from functools import cache
 
 NOTE = 20
 COMMISSION = 10
 NEARBY = 4  # the most payments to a dead end that a broker announces
 RESIDENTS = ["Baker", "Doctor", "Farmer", "Grocer", "Miller", "Smith", "Tailor"]
 BROKERS = ["Pip", "Quill", "Sable"]
+REVIEW = r"\nHow the claims did:\n((?:  .*\n)+)"
 JUNK = [b"", b"help", b"ledger", b"-1", b"9" * 30, b"\xff\xfe", b"x" * 5000, b"q", b"qui", b"3 4"]
 
 
@@ -33,17 +37,21 @@ def answer(question, dice):
     return move, dice.choice([typed, typed.upper(), f"  {typed}\t", f"{typed}\r"]).encode()
 
 
-def play(names, days, seed):
-    """Returns what the game printed, with a line such as "> 7" for the move behind each answer."""
+def play(names, days, seed, flags=(), is_curious=False):
+    """Returns what the game printed, with a line such as "> 7" for the move behind each answer.
+
+    People who are curious ask for the odds before each answer, and then give the same answer.
+    """
     dice = random.Random(seed)
-    command = [os.environ["PROGRAM"], "--seed", str(seed), "--days", str(days), *names]
-    lines = []
+    command = [os.environ["PROGRAM"], "--seed", str(seed), "--days", str(days), *flags, *names]
+    lines, move = [], None
     with subprocess.Popen(command, stdin=subprocess.PIPE, stdout=subprocess.PIPE) as game:
         for raw in game.stdout:
             line = raw.decode().rstrip("\n")
             lines.append(line)
             if line.endswith(("or pass?", " pay?")):
-                move, typed = answer(line, dice)
+                wants_odds = is_curious and move != "odds"
+                move, typed = ("odds", b"odds") if wants_odds else answer(line, dice)
                 lines.append(f"> {move}")
                 game.stdin.write(typed + b"\n")
                 game.stdin.flush()
@@ -73,6 +81,77 @@ def audit_ledgers(text, owed, owners, holder, purses):
     ledgers = re.findall(r"^£? +Baker +(?:owes|is clear).*?Coins: [^\n]*", text, re.M | re.S)
     assert all(ledger.split() == expected.split() for ledger in ledgers), text
     return len(ledgers)
+
+
+@cache
+def prospects(debts, holder):
+    """Returns each exact figure, by its kind and its debt or resident. It works back from dusk."""
+    owed, figures = dict(debts), Counter()
+    onward = creditors_of(holder, owed)
+    for to in onward:
+        debt = holder, to
+        then = prospects(tuple({**owed, debt: owed[debt] - NOTE}.items()), to).copy()
+        then["average", debt] += COMMISSION
+        then["chance", debt] = 1
+        figures.update({key: Fraction(figure, len(onward)) for key, figure in then.items()})
+    return figures or Counter({("keeps", holder): 1})
+
+
+def tenths(average):
+    return "%d.%d" % divmod((20 * average + 1) // 2, 10)
+
+
+def percent(chance):
+    shown = f"{(200 * chance + 1) // 2}%"
+    return shown if chance in (0, 1) else {"0%": "<1%", "100%": ">99%"}.get(shown, shown)
+
+
+def at_dusk(owed, owners, holder, purses):
+    figures, totals = prospects(tuple(owed.items()), holder), dict(purses)
+    for debt, owner in owners.items():
+        totals[owner] += figures["average", debt]
+    return ", ".join(f"{name} {tenths(total)}" for name, total in totals.items())
+
+
+def audit_odds(text, owed, owners, holder, purses):
+    """Each request for the odds is answered, and every figure agrees with the books."""
+    tables = re.findall(r"at random:\n(.*?Average at dusk: [^\n]*)", text, re.S)
+    assert len(tables) == text.count("> odds"), text
+    for table in tables:
+        figures = prospects(tuple(owed.items()), holder)
+        expected = ["claim owed owner chance average"]
+        for debt in filter(owed.get, owed):
+            expected += [" → ".join(debt), f"£{owed[debt]}", owners.get(debt, "")]
+            expected += [percent(figures["chance", debt]), tenths(figures["average", debt])]
+        keepers = [f"{who} {percent(figures['keeps', who])}" for who in RESIDENTS if figures["keeps", who]]
+        expected.append(f"Who keeps the note: {', '.join(keepers)}.")
+        expected.append(f"Average at dusk: {at_dusk(owed, owners, holder, purses)}.")
+        assert table.split() == " ".join(expected).split(), text
+
+    for to, shown in re.findall(r"^Average at dusk if the (\w+) is paid: (.*)\.$", text, re.M):
+        debt, owner = (holder, to), owners[holder, to]
+        richer = {**purses, owner: purses[owner] + COMMISSION}
+        assert shown == at_dusk({**owed, debt: owed[debt] - NOTE}, owners, to, richer), text
+
+
+def audit_coach(text, at_dawn, owners, journey):
+    """Each lot has its figures, and the review agrees with the sales and the journey."""
+    figures = prospects(tuple(at_dawn.items()), journey[0])
+    expected = ["claim owner cost average earned profit"]
+    for lot, debt in zip(text.split("\nLot ")[1:], at_dawn):
+        average, chance = tenths(figures["average", debt]), percent(figures["chance", debt])
+        assert lot.splitlines()[1] == f"  It averages {average} coins, and its chance of earning is {chance}."
+        cost = int(re.search(r"Sold to \w+ for (\d+)|goes free", lot)[1] or 0)
+        earned = COMMISSION * list(zip(journey, journey[1:])).count(debt)
+        expected.append(f"{' → '.join(debt)} {owners[debt]} {cost} {average} {earned} {earned - cost}")
+    assert re.search(REVIEW, text)[1].split() == " ".join(expected).split(), text
+
+
+def without_figures(text):
+    """Takes out the coach's lines, and each request for the odds along with its question."""
+    text = re.sub(r"^(  It averages|Average at dusk if) .*\n", "", text, flags=re.M)
+    text = re.sub(r"^.*\n> odds\n(.*\n)*?Average at dusk: .*\n", "", text, flags=re.M)
+    return re.sub(REVIEW, "", text)
 
 
 def audit_options(talk, owed, owners, holder):
@@ -153,6 +232,7 @@ def audit_auction(text, holder, purses, first):
         could_earn = owed[debt] // NOTE * COMMISSION
         assert f"could earn {could_earn} coins." in lot, lot
         audit_ledgers(lot, owed, owners, holder, purses)
+        audit_odds(lot, owed, owners, holder, purses)
         bids = audit_bids(lot, purses, first + number)
         assert all(amount <= could_earn for name, amount in bids if name in BROKERS), lot
         winner, price = max(bids, key=lambda bid: bid[1])
@@ -163,13 +243,14 @@ def audit_auction(text, holder, purses, first):
     return owed, owners
 
 
-def audit_day(text, purses, turn):
+def audit_day(text, purses, turn, is_coached):
     names = list(purses)
     morning, afternoon = text.split("The claims are sold")
     journey = [re.search(r"The (\w+) has the note", morning)[1]]
     dawn = dict(purses)
     owed, owners = audit_auction(morning, journey[0], purses, turn)
     noon, total = dict(purses), sum(owed.values())
+    owed_at_dawn = dict(owed)
 
     def creditors():
         return creditors_of(journey[-1], owed)
@@ -192,6 +273,9 @@ def audit_day(text, purses, turn):
                 audit_options(talk, owed, owners, debtor)
             else:
                 assert "?" not in talk, talk
+            audit_odds(talk, owed, owners, debtor, purses)
+            comparisons = talk.count("> odds") + is_coached * talk.count(" pay?")
+            assert re.findall(r"at dusk if the (\w+)", talk) == creditors() * comparisons, talk
             if chooser in BROKERS:
                 audit_plan(talk, chooser, debt, owed, owners, len(names))
             turn += is_choice
@@ -212,28 +296,38 @@ def audit_day(text, purses, turn):
         (name, dawn[name], dawn[name] - noon[name], purses[name] - noon[name], purses[name])
         for name in names
     ]
+    if is_coached:
+        audit_coach(text, owed_at_dawn, owners, journey)
 
 
-def check(names, days, seed):
-    print(names, days, seed)
-    text = play(names, days, seed)
+def check(names, days, seed, flags=(), is_curious=False):
+    print(names, days, seed, flags, is_curious)
+    text = play(names, days, seed, flags, is_curious)
     purses = dict.fromkeys(names, 50)
     assert text.count("=== Day ") == days
     for number, day in enumerate(text.split("=== Day ")[1:]):
-        audit_day(day, purses, number)
+        audit_day(day, purses, number, "--coach" in flags)
     most = max(purses.values())
     winners = " and ".join(name for name in names if purses[name] == most)
     assert re.match(f"{winners} (wins|share the win) with {most} coin", text.splitlines()[-1])
+    return text
+
+
+def check_every_way(names, days, seed):
+    """Neither the odds nor the coach changes anything else that the game prints."""
+    plain = check(names, days, seed)
+    for flags, is_curious in [([], True), (["--coach"], False), (["--coach"], True)]:
+        assert without_figures(check(names, days, seed, flags, is_curious)) == plain
 
 
 for seed in range(5):
-    check(["Ann", "Bo"], 3, seed)
-    check(["Ann", "Pip", "Quill"], 3, seed)
-    check(["Sable", "Ann", "Bo", "Quill", "Pip"], 2, seed)
+    check_every_way(["Ann", "Bo"], 3, seed)
+    check_every_way(["Ann", "Pip", "Quill"], 3, seed)
+    check_every_way(["Sable", "Ann", "Bo", "Quill", "Pip"], 2, seed)
 
 # A long game, and a table with more players than claims.
 check(["Pip", "Quill"], 200, -(2**63))
-check(["Sable"] + [f"Guest{number}" for number in range(40)], 1, 2**63 - 1)
+check_every_way(["Sable"] + [f"Guest{number}" for number in range(40)], 1, 2**63 - 1)
 
 # Input that can't be read, since it's a folder, cuts the game short.
 unread = subprocess.run([os.environ["PROGRAM"]], stdin=os.open(".", os.O_RDONLY), capture_output=True)
