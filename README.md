@@ -8,6 +8,7 @@ rivals'. The computer brokers look for profitable loops and dead ends, and say w
     tmp/main                            # you against the brokers Pip and Quill
     tmp/main Ann Bo Sable --days 1      # two people and a broker, for one day
     tmp/main Pip Quill Sable --seed 7   # watch the brokers
+    tmp/main --coach                    # see the odds as you play
 
 Pip (easy), Quill and Sable (hard) are brokers, and any other name is a person at the keyboard.
 
@@ -23,7 +24,7 @@ twelve new debts.
 3. **Stop.** The day ends when the note reaches someone who owes nothing. Its journey is printed,
    and the claims that are left are worthless.
 
-You can type `ledger`, `help` or `quit` at any question. This is part of a day:
+You can type `ledger`, `odds`, `help` or `quit` at any question. This is part of a day:
 
     Quill spots a profitable loop: Baker → Smith → Farmer → Grocer → Baker.
       5. The Baker pays the Smith (£60 to go). Quill collects 10.
@@ -32,6 +33,46 @@ You can type `ledger`, `help` or `quit` at any question. This is part of a day:
     Player, whom should the Grocer pay?
       Baker   £40 (Pip)    then on to Miller (Quill) or Smith (Quill) or Tailor (Player)
       Tailor  £60 (Quill)  then on to Baker (Player) or Doctor (Pip)
+
+## The odds
+Suppose that at every choice from now until dusk, each creditor whom the holder still owes is equally
+likely, whatever the amounts. A claim's *average* is what it would then earn from now on, and its
+*chance* is that of earning at least one more commission. `odds`, or just `o`, shows them:
+
+    If every choice from here on were made at random:
+      claim            owed  owner  chance  average
+      Baker → Tailor    £40  Ann      >99%     19.8
+      Doctor → Grocer   £40  Ann       68%      8.6
+      Doctor → Miller   £60            64%      9.1
+      ...
+    Who keeps the note: Grocer 1%, Tailor 99%.
+    Average at dusk: Ann 67.4, Bo 50.0.
+
+Your average at dusk is your purse now, plus the averages of the claims that you own. A bid on the
+lot that's still for sale counts for nothing. At a steering question, there's also a line for each
+creditor, which counts that payment's own commission:
+
+    Average at dusk if the Baker is paid: Ann 71.4, Bo 90.5.
+
+The figures are worked out exactly and rounded once, with halves going up. A chance that would only
+round to 0% or 100% is shown as `<1%` or `>99%`.
+
+**Real players don't steer at random.** They steer toward their own claims and away from yours, so
+take the figures as a guide. The brokers don't use them.
+
+## The coach
+`--coach` shows each lot's average and chance, and puts the "Average at dusk if" lines under each
+steering question. After each evening's accounts it reviews all twelve claims, with the averages
+that they had at the auction:
+
+    How the claims did:
+      claim            owner   cost  average  earned  profit
+      Baker → Tailor   Quill     17     19.8      20       3
+      Doctor → Grocer  Pip        9      8.6      10       1
+      Doctor → Miller  Player     7      9.1       0      -7
+      ...
+
+Neither the odds nor the coach changes the game.
 
 ## What's proved
 **The note**
@@ -69,6 +110,13 @@ You can type `ledger`, `help` or `quit` at any question. This is part of a day:
 - Each day's town depends on nothing but the seed.
 - The winners are named after the last day, and are exactly those with the most coins.
 
+**The odds and the coach**
+- All of the above holds with or without them, and they draw none of the game's random numbers.
+- A chance is 0% only if no journey from that position does it, and 100% only if every journey does.
+- No claim's average is more than it could still earn.
+- In the review, each player's costs add up to what left their purse at the auction, and their
+  earnings to what came into it afterward.
+
 ## Where the proofs stop
 They begin once the command line is read and the players are seated, and end with the values that
 are handed over for printing. They take the reading of an answer as given, so they don't say that
@@ -82,8 +130,12 @@ the `require` lines are checked at run time wherever the compiler can't rule a f
 - Turning what you type into a bid, a name, or a request such as `help`.
 - How well the brokers play, and that they do bid, and do spot loops and dead ends.
 - That a broker who would bid more than a claim could earn bids exactly that much, if it's enough.
+- That the averages and chances are exactly right, and that `odds` works from the current position.
+- That the review puts each cost and each commission in the right claim's row.
+- That a whole game goes the same way with the odds or the coach as without.
 - All that's printed, including whom a question is put to.
 
 test/audit.py plays the built program with random answers, and keeps books of its own. It checks
 each answer against the move that follows, each broker's bid against the printed "could earn", and
-the printed ledgers, plans and accounts against those books.
+the printed ledgers, plans and accounts against those books. It works out the odds for itself, and
+replays games with `odds` and `--coach` to check each figure, and that no other line changes.
