@@ -111,7 +111,7 @@ Neither the odds nor the coach changes the game.
 - The winners are named after the last day, and are exactly those with the most coins.
 
 **The odds and the coach**
-- All of the above holds with or without them, and they draw none of the game's random numbers.
+- Each proved rule holds with or without them, and they draw none of the game's random numbers.
 - A chance is 0% only if no journey from that position does it, and 100% only if every journey does.
 - No claim's average is more than it could still earn.
 - In the review, each player's costs add up to what left their purse at the auction, and their
