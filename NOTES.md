@@ -1,7 +1,10 @@
 # Notes
 
 ## Open questions about the spec
-None.
+- **What should auto do when it can't afford its bid?** The ticket has it bid exactly three quarters
+  of the average whenever that beats the best bid, but nobody may spend coins that they don't have
+  (rule 5). For now it passes on that lot, and stays on for the later ones, so a bid that it makes
+  is always exactly the ticket's. It could instead bid the whole purse, if that beats the best bid.
 
 ## Rules that must always hold
 1. The note only moves along an unpaid debt of whoever holds it.
@@ -24,6 +27,10 @@ None.
     average is more than the claim could still earn.
 15. In the coach's review, each player's costs and earnings add up to their "spent" and "collected"
     in the accounts.
+16. Auto never bids more than three quarters of a lot's printed average.
+17. Auto only bids for someone who asked for it that day, and it never steers.
+18. With auto, the towns and the brokers' moves are just what they'd be if the same bids had been
+    typed.
 
 ## Other rules
 - Debts are £20 to £80. Nobody owes the same creditor two debts, though two may owe each other.
@@ -45,7 +52,10 @@ None.
 - Names have to differ by more than case, by Unicode's default rules. Names that only look alike are
   accepted, since the people at one keyboard choose their own. So `Ann` can sit with an `Ann` that has
   a zero-width space in it, or the Turkish `IŞIK` with `Işık`, and a name can be wholly invisible.
-- An answer that's blank or makes no sense is asked for again. Only `quit` has to be typed in full.
+- An answer that's blank or makes no sense is asked for again. Only `quit` and `auto` have to be
+  typed in full.
+- Auto can't be turned off before the day's auction ends. If every person is on auto, the next chance
+  to type `quit` is the next question that anyone is asked.
 - A game that's cut short has no winner. The exit code is 0 after `quit`, 1 if the input ends or
   can't be read, 2 for a bad command line, 101 if the output can't be written, and 141 if it goes to
   a pipe that's closed.
