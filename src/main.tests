@@ -295,7 +295,124 @@ test "the coach changes nothing else in a game" with scenarios {
   })
 }
 
-test "only quit has to be typed in full" with scenarios {
+// Returns this player's bid on each lot, with 0 for a pass.
+fn bids_of(name: Str, shown: Str) -> List<Int> {
+  shown.lines().filter_map(line => {
+    if line == "  {name} passes." { return 0 }
+    (try line.strip_prefix("  {name} bids ")).trim_suffix(".").to_int()
+  })
+}
+
+test "auto makes the rest of the day's bids, and prints no figures" with scenarios {
+  with_game(() => {
+    game = run_command("--seed 7 --days 1", input: "auto\nf\nm\n")
+    expect game.exit_code == 0 and game.stdout.ends_with("\nQuill wins with 62 coins.\n")
+    expect game.stdout.contains("""
+      Type "auto" at a bid to have the rest of that day's bids made for you.
+      You can also type "ledger", "odds", "help" or "quit".
+      """)
+    expect game.stdout.contains("""
+      Player, you have 50 coins. Bid 1 or more, or pass?
+        Player goes on auto for the rest of today's auction.
+        Player bids 5.
+        Pip bids 8.
+      """)
+    expect bids_of("Player", game.stdout) == [5, 5, 5, 7, 5, 0, 2, 0, 0, 5, 0, 7]
+    expect game.stdout.count("or pass?") == 1 and game.stdout.count("Player, whom should") == 2
+    expect not game.stdout.contains("average")
+  })
+}
+
+test "auto goes by the coach's averages, and a lot with no bids still goes free" with scenarios {
+  with_game(() => {
+    shown = run_command("--coach --seed 464 --days 1", input: "2\np\n AUTO \nd\nd\n").stdout
+    expect shown.contains("""
+        It averages 30.0 coins, and its chance of earning is 100%.
+        Quill bids 18.
+      Player, you have 50 coins. Bid 19 or more, or pass?
+        Player goes on auto for the rest of today's auction.
+        Player bids 22.
+      """)
+    expect shown.contains("""
+        It averages 1.0 coins, and its chance of earning is 10%.
+        Pip passes.
+        Quill passes.
+        Player passes.
+        No bids, so it goes free to Pip.
+      """)
+    expect bids_of("Player", shown) == [2, 0, 22, 13, 0, 3, 3, 0, 12, 11, 0, 0]
+    expect shown.ends_with("\nPlayer wins with 54 coins.\n")
+  })
+}
+
+test "whoever isn't on auto is asked as usual" with scenarios {
+  with_game(() => {
+    input = "auto\np\n6\nodds\np\n3\n" + "pass\n".repeat(8) + "quit\n"
+    shown = run_command("Ann Bo --seed 228", input: input).stdout
+    expect bids_of("Ann", shown) == [1, 10, 5, 0, 4, 6, 7, 4, 7, 1, 1, 1]
+    expect bids_of("Bo", shown) == [0, 6, 0, 3, 0, 0, 0, 0, 0, 0, 0, 0]
+    expect shown.count("Ann, you have") == 1 and shown.count("Bo, you have") == 13
+    expect shown.contains("Coins: Ann 3, Bo 47.\n\nAnn, whom should the Smith pay?")
+  })
+}
+
+test "everyone can be on auto, and each still steers" with scenarios {
+  with_game(() => {
+    game = run_command("Ann Bo Cy --seed 130 --days 1", input: "auto\nauto\nauto\ng\ng\ng\n")
+    expect bids_of("Ann", game.stdout) == [1, 0, 0, 1, 0, 0, 11, 0, 0, 10, 0, 0]
+    expect bids_of("Bo", game.stdout) == [0, 1, 0, 0, 0, 0, 0, 11, 0, 0, 6, 0]
+    expect bids_of("Cy", game.stdout) == [0, 0, 1, 0, 0, 0, 0, 0, 10, 0, 0, 12]
+    for name in ["Ann", "Bo", "Cy"] {
+      expect game.stdout.count("  {name} goes on auto") == 1
+      expect game.stdout.count("{name}, whom should the Farmer pay?") == 1
+    }
+
+    expect game.stdout.ends_with("\nAnn wins with 77 coins.\n")
+  })
+}
+
+test "auto ends with the day" with scenarios {
+  with_game(() => {
+    input = "p\n".repeat(6) + "auto\ns\ns\ns\np\np\nquit\n"
+    shown = run_command("Ann Sable --seed 60 --days 2", input: input).stdout
+    (first_day, some(second_day)) = shown.cut_text("=== Day 2") else panic("there's no second day")
+    expect bids_of("Ann", first_day) == [0, 0, 0, 0, 0, 0, 7, 7, 14, 4, 4, 0]
+    expect bids_of("Ann", second_day) == [0, 0] and second_day.count("Ann, you have 35 coins.") == 3
+  })
+}
+
+test "auto has to be typed in full, and makes no sense when steering" with scenarios {
+  with_game(() => {
+    input = "a\naut\nauto 5\n" + "pass\n".repeat(23) + "auto\nAuto\nquit\n"
+    shown = run_command("Ann Bo --seed 80", input: input).stdout
+    expect shown.count("Type a number of coins that you can afford, or \"pass\".\n") == 3
+    expect shown.count("goes on auto") == 1
+    expect shown.contains("today's auction.\n  Ann bids 2.\n  Sold to Ann for 2 coins.\n")
+    expect shown.count("Type a creditor's name, or its first letter.\nAnn, whom should") == 1
+  })
+}
+
+test "auto passes on a lot that it can't afford, and bids on later ones" with scenarios {
+  with_game(() => {
+    // Ann has 6 coins left after the first lot. Auto would bid 10 on the second, and 5 on the
+    // third.
+    input = "44\np\np\nauto\n" + "p\n".repeat(10) + "quit\n"
+    shown = run_command("Ann Bo --seed 228", input: input).stdout
+    expect bids_of("Ann", shown) == [44, 0, 5, 0, 0, 0, 0, 0, 0, 1, 0, 0]
+    expect shown.count("Ann, you have") == 2 and shown.contains("Coins: Ann 0, Bo 50.")
+  })
+}
+
+test "a game on auto goes as if the same bids had been typed" with scenarios {
+  with_game(() => {
+    args = "--seed 7 --days 2"
+    on_auto = run_command(args, input: "auto\nf\nm\nquit\n")
+    typed = run_command(args, input: "5\n5\n5\n7\n5\np\n2\np\np\n5\np\n7\nf\nm\nquit\n")
+    expect on_auto.stdout.contains("=== Day 2") and events(on_auto) == events(typed)
+  })
+}
+
+test "a request can be cut short, but quit has to be typed in full" with scenarios {
   with_game(() => {
     expect ann_and_bo("l\no\nh\n?\nquit\n") == ann_and_bo("ledger\nodds\nhelp\nhelp\n QUIT \n")
     expect ann_and_bo("q\nqui\n3\nquit\n").stdout.contains("  Ann bids 3.\n")

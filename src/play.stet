@@ -4,6 +4,7 @@ import random
 import system
 import ./answer
 import ./auction { Auction, Start, pass, spent }
+import ./auto { Auto }
 import ./broker { Broker }
 import ./day { Coins, Day, Seat, collected, could_earn }
 import ./odds { Odds }
@@ -13,6 +14,9 @@ import ./view
 
 // Why a game stopped before its end.
 pub type Stop = quit | input_ended
+
+// What a person settles on at a bid question.
+type Reply = bid(Coins) | auto
 
 spec fn is_request(line: Str) -> Bool {
   answer.abbreviates(line, "ledger")
@@ -63,14 +67,20 @@ fn overview(town: Town, owners: [Seat], purses: [Coins], names: [Text]) -> Text 
   "{view.ledger(town, owners, names)} {view.purses(purses, names)}."
 }
 
-fn ask_for_bid(auction: Auction, town: Town, names: [Text]) -> Coins {
-  claim if succeeds { auction.refusal(result) is none }
+fn ask_for_bid(auction: Auction, town: Town, names: [Text]) -> Reply {
+  claim if succeeds and result is :bid(amount) { auction.refusal(amount) is none }
 
-  // The bid is the one that was typed, and only an answer that isn't allowed is asked for again.
-  claim if succeeds { last ask returned line and answer.bid(line) == result }
+  // The reply is the one that was typed, and only an answer that isn't allowed is asked for again.
+  claim if succeeds {
+    last ask returned line and match result {
+      :bid(amount) => answer.bid(line) == amount
+      :auto => line == "auto"
+    }
+  }
+
   claim before ask(_, _, _) {
     every ask returned line {
-      if answer.bid(line) is some(amount) { auction.refusal(amount) is not none }
+      line != "auto" and if answer.bid(line) is some(amount) { auction.refusal(amount) is not none }
     }
   }
 
@@ -82,12 +92,13 @@ fn ask_for_bid(auction: Auction, town: Town, names: [Text]) -> Coins {
       view.forecast(Odds(town), auction.owners, auction.purses, names)
     })
 
+    if line == "auto" { return :auto }
     amount = answer.bid(line) else {
       Console.print("Type a number of coins that you can afford, or \"pass\".")
       continue
     }
 
-    reason = auction.refusal(amount) else return amount
+    reason = auction.refusal(amount) else return :bid(amount)
     Console.print(view.refusal(reason))
   }
 }
@@ -138,17 +149,26 @@ fn next_bid(
   town: Town,
   first: Seat,
   players: [Player],
+  edit auto: Auto,
   edit rng: random.Rng,
 ) -> Coins {
   claim if succeeds { auction.refusal(result) is none }
 
-  // The bid is the bidder's own. A person is only passed over if they can't afford to raise.
+  // The bid is the bidder's own. A person is asked, unless they're on auto or can't afford to
+  // raise.
   claim if succeeds {
     match players[auction.bidder()].broker {
       some(broker) =>
         ask never called and last Broker.bid(broker, auction, town, first) returned result
-      none if auction.purses[auction.bidder()] > auction.best.amount =>
-        last ask_for_bid(auction) returned result
+      none if (old auto).seats.has(auction.bidder()) =>
+        ask never called and last Auto.bid(auto, auction) returned result
+      none if auction.purses[auction.bidder()] > auction.best.amount => last ask_for_bid(
+        auction
+      ) returned reply
+        and match reply {
+          :bid(amount) => result == amount
+          :auto => last Auto.bid(auto, auction) returned result
+        }
       none => ask never called and result == pass
     }
   }
@@ -158,10 +178,15 @@ fn next_bid(
 
   seat = auction.bidder()
   if players[seat].broker is some(broker) { return broker.bid(auction, town, first, edit rng) }
+  if auto.seats.has(seat) { return auto.bid(auction) }
 
   // There's no point in asking someone who can't afford to raise.
   if auction.purses[seat] <= auction.best.amount { return pass }
-  ask_for_bid(auction, town, names_of(players))
+  if ask_for_bid(auction, town, names_of(players)) is :bid(amount) { return amount }
+
+  Console.print(view.on_auto(players[seat].name))
+  auto.take_over(seat)
+  auto.bid(auction)
 }
 
 fn sell_claims(
@@ -194,13 +219,13 @@ fn sell_claims(
     }
   }
 
-  var auction = Auction(purses, first)
+  var auction = Auction(purses, first), auto = Auto(town)
   while auction.lot() < town.debts.size {
     Console.print("\n{view.lot(town, auction.lot())}")
     if coaching is some(odds) { Console.print(view.lot_forecast(odds, auction.lot())) }
     loop {
       name = players[auction.bidder()].name
-      amount = next_bid(auction, town, first, players, edit rng)
+      amount = next_bid(auction, town, first, players, edit auto, edit rng)
       sale = auction.bid(amount) catch _ { panic("the bid was checked") }
       Console.print(view.bid(name, amount))
       if sale is some(won) {
@@ -327,7 +352,7 @@ pub fn one_day(
 }
 
 test "a request can't be mistaken for a move" {
-  word = each("ledger", "odds", "help", "?")
+  word = each("ledger", "odds", "help", "?", "auto")
   for size in 1..=word.size {
     expect answer.bid(word[..size]) is none and answer.resident(word[..size]) is none
   }

@@ -17,6 +17,7 @@ pub fn help() -> Text {
     choosing whom the holder pays. The day ends when the note reaches someone who
     owes nothing, and the claims that are left are worthless. The most coins wins.
     Type a number or "pass" to bid, and a name or its initial to steer the note.
+    Type "auto" at a bid to have the rest of that day's bids made for you.
     You can also type "ledger", "odds", "help" or "quit".
     """
 }
@@ -73,6 +74,8 @@ pub fn refusal(reason: Refusal) -> Text {
     :too_dear(purse) => "You only have {coins(purse)}."
   }
 }
+
+pub fn on_auto(name: Str) -> Text { "  {name} goes on auto for the rest of today's auction." }
 
 pub fn bid(name: Str, amount: Coins) -> Text {
   if amount == pass { "  {name} passes." } else { "  {name} bids {amount}." }
