@@ -20,12 +20,16 @@ BROKERS = ["Pip", "Quill", "Sable"]
 REVIEW = r"\nHow the claims did:\n((?:  .*\n)+)"
 JUNK = [b"", b"help", b"ledger", b"-1", b"9" * 30, b"\xff\xfe", b"x" * 5000, b"q", b"qui", b"3 4"]
 
+auto_outcomes = Counter()
 
-def answer(question, dice):
+
+def answer(question, dice, tries_auto):
     """Returns a move, and one of the ways to type it. Bids favor the edges of what's allowed."""
     if dice.random() < 0.1:
         return "nothing", dice.choice(JUNK)
-    if question.endswith(" pay?"):
+    if tries_auto and dice.random() < 0.25:
+        move, typed = dice.choice([("auto", "auto")] * 3 + [("nothing", "aut"), ("nothing", "bid auto")])
+    elif question.endswith(" pay?"):
         move = dice.choice(RESIDENTS)
         start = move[: dice.randint(1, len(move))]
         typed = dice.choice([move, start, f"the {start}", f"pay the {move}"])
@@ -37,13 +41,17 @@ def answer(question, dice):
     return move, dice.choice([typed, typed.upper(), f"  {typed}\t", f"{typed}\r"]).encode()
 
 
-def play(names, days, seed, flags=(), is_curious=False):
+def command_for(names, days, seed, flags=()):
+    return [os.environ["PROGRAM"], "--seed", str(seed), "--days", str(days), *flags, *names]
+
+
+def play(names, days, seed, flags, is_curious, tries_auto):
     """Returns what the game printed, with a line such as "> 7" for the move behind each answer.
 
     People who are curious ask for the odds before each answer, and then give the same answer.
     """
     dice = random.Random(seed)
-    command = [os.environ["PROGRAM"], "--seed", str(seed), "--days", str(days), *flags, *names]
+    command = command_for(names, days, seed, flags)
     lines, move = [], None
     with subprocess.Popen(command, stdin=subprocess.PIPE, stdout=subprocess.PIPE) as game:
         for raw in game.stdout:
@@ -51,7 +59,7 @@ def play(names, days, seed, flags=(), is_curious=False):
             lines.append(line)
             if line.endswith(("or pass?", " pay?")):
                 wants_odds = is_curious and move != "odds"
-                move, typed = ("odds", b"odds") if wants_odds else answer(line, dice)
+                move, typed = ("odds", b"odds") if wants_odds else answer(line, dice, tries_auto)
                 lines.append(f"> {move}")
                 game.stdin.write(typed + b"\n")
                 game.stdin.flush()
@@ -198,18 +206,32 @@ def audit_answers(talk, question, allowed, played):
     assert not set(refused) & set(map(str, allowed)), talk
 
 
-def audit_bids(lot, purses, opener):
-    """Returns who bid what, having checked that each seat spoke once, in order."""
+def three_quarters(average):
+    return Fraction(tenths(average)) * 3 // 4
+
+
+def audit_bids(lot, purses, opener, on_auto, average):
+    """Returns who bid what, having checked that each seat spoke once, in order.
+
+    Whoever goes on auto is added to `on_auto`. `average()` works out the lot's average.
+    """
     bids, best = [], 0
     for talk, name, digits in re.findall(r"(.*?)^  (\w+) (?:bids (\d+)|passes)\.$", lot, re.M | re.S):
         amount = int(digits or 0)
         allowed = [0, *range(best + 1, purses[name] + 1)]
         assert amount in allowed, lot
-        if name in BROKERS or allowed == [0]:
-            assert "?" not in talk, lot
+        if name in BROKERS or name in on_auto or allowed == [0]:
+            assert "?" not in talk and "goes on auto" not in talk, lot
         else:
             question = f"{name}, you have {coins(purses[name])}. Bid {best + 1} or more, or pass?"
-            audit_answers(talk, question, allowed, amount)
+            goes_on_auto = talk.endswith(f"  {name} goes on auto for the rest of today's auction.\n")
+            audit_answers(talk, question, [*allowed, "auto"], "auto" if goes_on_auto else amount)
+            if goes_on_auto:
+                on_auto.add(name)
+        if name in on_auto:
+            wanted = three_quarters(average())
+            assert amount == (wanted if wanted in allowed else 0), lot
+            auto_outcomes["bid" if amount else "too low" if wanted <= best else "too dear"] += 1
         bids.append((name, amount))
         best = max(best, amount)
 
@@ -227,13 +249,14 @@ def audit_auction(text, holder, purses, first):
     assert len(owed) == len(lots) == 12
     assert audit_ledgers(opening, owed, owners, holder, purses) == 1
     assert f"\n{list(purses)[first % len(purses)]} opens the bidding" in opening
+    on_auto, debts = set(), tuple(owed.items())
     for number, (lot, debt) in enumerate(zip(lots, owed)):
         assert lot.startswith(f"{number + 1} of 12: the {debt[0]} owes the {debt[1]} "), lot
         could_earn = owed[debt] // NOTE * COMMISSION
         assert f"could earn {could_earn} coins." in lot, lot
         audit_ledgers(lot, owed, owners, holder, purses)
         audit_odds(lot, owed, owners, holder, purses)
-        bids = audit_bids(lot, purses, first + number)
+        bids = audit_bids(lot, purses, first + number, on_auto, lambda: prospects(debts, holder)["average", debt])
         assert all(amount <= could_earn for name, amount in bids if name in BROKERS), lot
         winner, price = max(bids, key=lambda bid: bid[1])
         assert (f"Sold to {winner} for {price} coin" if price else f"free to {winner}.") in lot
@@ -300,9 +323,9 @@ def audit_day(text, purses, turn, is_coached):
         audit_coach(text, owed_at_dawn, owners, journey)
 
 
-def check(names, days, seed, flags=(), is_curious=False):
-    print(names, days, seed, flags, is_curious)
-    text = play(names, days, seed, flags, is_curious)
+def check(names, days, seed, flags=(), is_curious=False, tries_auto=False):
+    print(names, days, seed, flags, is_curious, tries_auto)
+    text = play(names, days, seed, flags, is_curious, tries_auto)
     purses = dict.fromkeys(names, 50)
     assert text.count("=== Day ") == days
     for number, day in enumerate(text.split("=== Day ")[1:]):
@@ -313,21 +336,48 @@ def check(names, days, seed, flags=(), is_curious=False):
     return text
 
 
-def check_every_way(names, days, seed):
+def check_every_way(names, days, seed, tries_auto=False):
     """Neither the odds nor the coach changes anything else that the game prints."""
-    plain = check(names, days, seed)
+    plain = check(names, days, seed, tries_auto=tries_auto)
     for flags, is_curious in [([], True), (["--coach"], False), (["--coach"], True)]:
-        assert without_figures(check(names, days, seed, flags, is_curious)) == plain
+        assert without_figures(check(names, days, seed, flags, is_curious, tries_auto)) == plain
+    return plain
+
+
+def events(text):
+    """Returns the lines that tell of the lots, the moves and the purses at dusk."""
+    return re.findall(r"^(?:Lot .*|.* (?:bids \d+|passes)\.|.* collects \d+\.|  \w+(?: +\d+){4})$", text, re.M)
+
+
+def check_auto(names, days, seed):
+    """A game with people on auto goes just as it does when they type the same bids."""
+    text = check_every_way(names, days, seed, tries_auto=True)
+    expected, seen = events(text), []
+    with subprocess.Popen(command_for(names, days, seed), stdin=subprocess.PIPE, stdout=subprocess.PIPE) as game:
+        for raw in game.stdout:
+            line = raw.decode().rstrip("\n")
+            seen += events(line)
+            assert seen == expected[: len(seen)], line
+            if line.endswith(("or pass?", " pay?")):
+                move = re.search(r"(?:bids|pays the) (\w+)", expected[len(seen)])
+                game.stdin.write(f"{move[1] if move else 'pass'}\n".encode())
+                game.stdin.flush()
+    assert game.returncode == 0 and seen == expected
 
 
 for seed in range(5):
     check_every_way(["Ann", "Bo"], 3, seed)
     check_every_way(["Ann", "Pip", "Quill"], 3, seed)
     check_every_way(["Sable", "Ann", "Bo", "Quill", "Pip"], 2, seed)
+    check_auto(["Ann", "Bo"], 3, seed)
+    check_auto(["Ann", "Pip", "Quill"], 3, seed)
+    check_auto(["Sable", "Ann", "Bo", "Quill", "Pip"], 2, seed)
 
 # A long game, and a table with more players than claims.
 check(["Pip", "Quill"], 200, -(2**63))
 check_every_way(["Sable"] + [f"Guest{number}" for number in range(40)], 1, 2**63 - 1)
+check_auto(["Sable"] + [f"Guest{number}" for number in range(40)], 1, 2**63 - 1)
+assert set(auto_outcomes) == {"bid", "too low", "too dear"}, auto_outcomes
 
 # Input that can't be read, since it's a folder, cuts the game short.
 unread = subprocess.run([os.environ["PROGRAM"]], stdin=os.open(".", os.O_RDONLY), capture_output=True)
