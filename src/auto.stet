@@ -10,23 +10,44 @@ pub type Auto {
   pub readonly seats: Set<Seat> = Set(),
   odds: Odds? = none,  // worked out once, and only if somebody goes on auto
 }
+  claim if @odds is some(odds) { odds.town == @town } else { @seats.is_empty() }
 
 pub fn Auto.new(town: Town) -> Auto { Auto { town } }
 
 pub fn Auto.take_over(edit self, seat: Seat) {
+  claim @town == old @town
+  claim every other: Seat {
+    @seats.has(other) == (other == seat or (old @seats).has(other))
+  }
+
   if @odds is none { @odds = Odds(@town) }
   @seats.add(seat)
 }
 
 // Bids or passes for the auction's next bidder.
 pub fn Auto.bid(self, auction: Auction) -> Coins {
-  require @seats.has(auction.bidder())
+  proved require @seats.has(auction.bidder())
+  claim auction.refusal(result) is none
+
+  // The bid goes by this lot's average in this town, which is the figure that the coach prints.
+  claim last Odds.average(used, auction.lot()) returned average
+    and used.town == @town
+    and result == bid_for(auction, average)
 
   odds = @odds else panic("somebody is on auto")
   bid_for(auction, odds.average(auction.lot()))
 }
 
 fn bid_for(auction: Auction, average: Average) -> Coins {
+  // It's the most whole coins within three quarters of the average, if that beats the best bid and
+  // the bidder has them. Otherwise it's a pass.
+  claim every most: Int {
+    if 4 * 10 * most <= 3 * average < 4 * 10 * (most + 1) {
+      result
+        == if auction.best.amount < most <= auction.purses[auction.bidder()] { most } else { pass }
+    }
+  }
+
   // Three quarters, rounded down. An average is in tenths of a coin.
   amount = average * 3 / 40
 

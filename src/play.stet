@@ -144,6 +144,10 @@ fn ask_for_payment(day: Day, names: [Text], is_coached: Bool) -> Int {
   }
 }
 
+spec fn has_asked_for_auto(seat: Seat) -> Bool {
+  any ask_for_bid(auction, _, _) returned :auto { auction.bidder() == seat }
+}
+
 fn next_bid(
   auction: Auction,
   town: Town,
@@ -173,6 +177,12 @@ fn next_bid(
     }
   }
 
+  // Nobody goes on auto but by asking for it, and nobody comes off it.
+  claim auto.town == old auto.town
+  claim every seat: Seat {
+    auto.seats.has(seat) == ((old auto).seats.has(seat) or has_asked_for_auto(seat))
+  }
+
   claim ask_for_bid.calls.size <= 1
   claim fails == ask failed _
 
@@ -187,6 +197,14 @@ fn next_bid(
   Console.print(view.on_auto(players[seat].name))
   auto.take_over(seat)
   auto.bid(auction)
+}
+
+// Says that auto has this town, and just the people who have asked for it.
+spec fn follows_requests(auto: Auto, town: Town, players: [Player]) -> Bool {
+  auto.town == town and every seat: Seat {
+    auto.seats.has(seat) == has_asked_for_auto(seat)
+      and if auto.seats.has(seat) { seat < players.size and players[seat].broker is none }
+  }
 }
 
 fn sell_claims(
@@ -219,11 +237,28 @@ fn sell_claims(
     }
   }
 
+  // Auto only bids for someone who has asked for it in this auction, and they aren't asked again.
+  claim before Auto.bid(_, auction) { has_asked_for_auto(auction.bidder()) }
+  claim before ask_for_bid(auction, _, _) { not has_asked_for_auto(auction.bidder()) }
+
+  // From then on, no bid in their name is more than three quarters of the lot's average.
+  claim before Auction.bid(auction, amount) {
+    if has_asked_for_auto(auction.bidder()) {
+      last Odds.average(used, auction.lot()) returned average
+        and used.town == town
+        and 4 * 10 * amount <= 3 * average
+    }
+  }
+
   var auction = Auction(purses, first), auto = Auto(town)
   while auction.lot() < town.debts.size {
+    invariant follows_requests(auto, town, players)
+
     Console.print("\n{view.lot(town, auction.lot())}")
     if coaching is some(odds) { Console.print(view.lot_forecast(odds, auction.lot())) }
     loop {
+      invariant follows_requests(auto, town, players)
+
       name = players[auction.bidder()].name
       amount = next_bid(auction, town, first, players, edit auto, edit rng)
       sale = auction.bid(amount) catch _ { panic("the bid was checked") }
