@@ -54,8 +54,7 @@
   a zero-width space in it, or the Turkish `IŞIK` with `Işık`, and a name can be wholly invisible.
 - An answer that's blank or makes no sense is asked for again. Only `quit` and `auto` have to be
   typed in full.
-- Auto can't be turned off before the day's auction ends. If every person is on auto, the next chance
-  to type `quit` is the next question that anyone is asked.
+- Auto can't be turned off before the day's auction ends.
 - A game that's cut short has no winner. The exit code is 0 after `quit`, 1 if the input ends or
   can't be read, 2 for a bad command line, 101 if the output can't be written, and 141 if it goes to
   a pipe that's closed.

@@ -18,6 +18,7 @@ twelve new debts.
 
 1. **Bid.** The claim on each debt is sold in turn, and the bidding goes once round the table. Type
    a number to beat the best bid, or `pass`. If nobody bids, it goes free to whoever spoke first.
+   Or type `auto`, to have the rest of the day's bids made for you.
 2. **Steer.** Take turns choosing which creditor the note's holder pays, by name or initial. Each
    payment takes £20 off that debt, and earns 10 coins for the claim's owner, whoever chose it. A
    holder with one creditor pays without using up anyone's turn.
@@ -74,6 +75,21 @@ that they had at the auction:
 
 Neither the odds nor the coach changes the game.
 
+## Auto
+Type `auto`, in full, at any bid, and you aren't asked for another that day:
+
+    Ann, you have 50 coins. Bid 1 or more, or pass?
+      Ann goes on auto for the rest of today's auction.
+      Ann bids 5.
+
+On that lot and each later one, your bid is three quarters of the lot's average, rounded down to a
+whole coin. It goes by the average as the coach prints it, so 8.6 gives 6, 4.0 gives 3, and 1.3 gives
+0. You bid exactly that if it beats the best bid and you can afford it, and otherwise you pass. Auto
+keeps nothing back for later lots, so it can spend your whole purse.
+
+It works with or without `--coach`, and any number of people can be on it. You still steer for
+yourself, and the next day you're asked for your bids again.
+
 ## What's proved
 **The note**
 - It can be paid along any unpaid debt of its holder, and along no other. The recorded journey is
@@ -94,9 +110,9 @@ Neither the odds nor the coach changes the game.
 **Turns and moves**
 - If the holder has more than one debt to pay, the player who has the turn chooses, and the turn
   passes to the next seat. If there's just one, nobody is asked and the turn stays.
-- The move that's played is the one that your answer was read as, or that the broker picked. You're
-  asked for a bid whenever you can afford to raise, and a move that's allowed is never refused or
-  ignored.
+- The move that's played is the one that your answer was read as, or that the broker or auto picked.
+  Unless you're on auto, you're asked for a bid whenever you can afford to raise. A move that's
+  allowed is never refused or ignored.
 - A refused bid or payment changes nothing, and brokers only propose moves that are allowed.
 - A loop or a dead end that a broker names is one that the note could really take, starting with
   the broker's own payment. A loop would earn it more than an even share of the commissions, and
@@ -117,6 +133,12 @@ Neither the odds nor the coach changes the game.
 - In the review, each player's costs add up to what left their purse at the auction, and their
   earnings to what came into it afterward.
 
+**Auto**
+- It only bids for someone who answered `auto` to a bid that day, and it makes all their bids from
+  then until the auction ends. It never steers, and draws none of the game's random numbers.
+- It bids three quarters of the lot's average, rounded down, if that beats the best bid and you can
+  afford it. Otherwise it passes. So it never bids more than that, or more than you have.
+
 ## Where the proofs stop
 They begin once the command line is read and the players are seated, and end with the values that
 are handed over for printing. They take the reading of an answer as given, so they don't say that
@@ -133,9 +155,12 @@ the `require` lines are checked at run time wherever the compiler can't rule a f
 - That the averages and chances are exactly right, and that `odds` works from the current position.
 - That the review puts each cost and each commission in the right claim's row.
 - That a whole game goes the same way with the odds or the coach as without.
+- That the average which auto goes by is the one that's printed, and that a whole game goes the same
+  way on auto as if the same bids had been typed.
 - All that's printed, including whom a question is put to.
 
 test/audit.py plays the built program with random answers, and keeps books of its own. It checks
 each answer against the move that follows, each broker's bid against the printed "could earn", and
 the printed ledgers, plans and accounts against those books. It works out the odds for itself, and
-replays games with `odds` and `--coach` to check each figure, and that no other line changes.
+replays games with `odds` and `--coach` to check each figure, and that no other line changes. It
+checks auto's bids against its own averages, and plays those games again with the same bids typed.
