@@ -166,13 +166,12 @@ fn next_bid(
         ask never called and last Broker.bid(broker, auction, town, first) returned result
       none if (old auto).seats.has(auction.bidder()) =>
         ask never called and last Auto.bid(auto, auction) returned result
-      none if auction.purses[auction.bidder()] > auction.best.amount => last ask_for_bid(
-        auction
-      ) returned reply
-        and match reply {
+      none if auction.purses[auction.bidder()] > auction.best.amount => {
+        last ask_for_bid(auction) returned reply and match reply {
           :bid(amount) => result == amount
           :auto => last Auto.bid(auto, auction) returned result
         }
+      }
       none => ask never called and result == pass
     }
   }
