@@ -115,8 +115,8 @@ yourself, and the next day you're asked for your bids again.
   allowed is never refused or ignored.
 - A refused bid or payment changes nothing, and brokers only propose moves that are allowed.
 - A loop or a dead end that a broker names is one that the note could really take, starting with
-  the broker's own payment. A loop would earn it more than an even share of the commissions, and
-  whoever is at a dead end would owe nothing by then. Rivals may still steer elsewhere.
+  the broker's own payment. The broker would get more than an even share of that loop's commissions,
+  and whoever is at the dead end would owe nothing by then. Rivals may still steer elsewhere.
 
 **The game**
 - The auction starts with the purses at dawn, and the note sets out with the owners and purses that
@@ -127,23 +127,27 @@ yourself, and the next day you're asked for your bids again.
 - The winners are named after the last day, and are exactly those with the most coins.
 
 **The odds and the coach**
-- Each proved rule holds with or without them, and they draw none of the game's random numbers.
+- All the proved rules hold whether or not you use them.
 - A chance is 0% only if no journey from that position does it, and 100% only if every journey does.
 - No claim's average is more than it could still earn.
-- In the review, each player's costs add up to what left their purse at the auction, and their
-  earnings to what came into it afterward.
+- In the coach's review, each player's costs add up to what left their purse at the auction, and
+  their earnings to what came into it afterward.
 
 **Auto**
 - It only bids for someone who answered `auto` to a bid that day, and it makes all their bids from
-  then until the auction ends. It never steers, and draws none of the game's random numbers.
-- It bids three quarters of the lot's average, rounded down, if that beats the best bid and you can
-  afford it. Otherwise it passes. So it never bids more than that, or more than you have.
+  then until the auction ends. It never steers.
+- It takes the lot's average to one decimal, and bids three quarters of that, rounded down, if that
+  beats the best bid and you can afford it. Otherwise it passes. The average itself is only tested.
 
 ## Where the proofs stop
 They begin once the command line is read and the players are seated, and end with the values that
 are handed over for printing. They take the reading of an answer as given, so they don't say that
 "sm" means the Smith. They don't show that the program never crashes or hangs: overflow, indexes and
 the `require` lines are checked at run time wherever the compiler can't rule a failure out.
+
+The odds, the coach and auto shouldn't use up any of the game's random numbers, since that would
+change the brokers' later bids. It's proved that those numbers are only drawn to deal a town or to
+work out a broker's bid. It's only tested that none of the three works out an extra broker's bid.
 
 ## What's only tested
 - The amounts: a £20 note, a commission of 10 coins, and 50 coins to start with.
