@@ -1,5 +1,34 @@
 # Reviews
 
+## 2027-01-09, at 54f4a73
+**No bug found.** This looked where the review below didn't. Its question about auto is still open.
+
+### For the owner to decide
+**A broker can throw away a certain win on the last day.** Run `tmp/main Pip Quill Sable --seed 240`.
+At payment 11 of day 3, Sable (hard) has 73 coins to Quill's 76, and chooses whom the Smith pays.
+Paying the Grocer wins with 93, whatever anyone does next. Sable announces a dead end and pays the
+Farmer, which ends the game two payments later with Quill the winner, 86 to 83. No rule says how well
+a broker has to play, and it's rare. A broker chose a certain loss over a certain win in 3 of 600
+games between all three (once each), and in none of 600 between Quill and Sable. Should brokers steer
+to win on the last day?
+
+### What was tried
+- The hardest towns. All 3,000,000 that seeds 0 to 999,999 deal in three days were ranked by how much
+  Sable has to search at dawn, and the top 40 were played. The slowest game took about 8 s
+  (`Sable Quill Pip --seed 716906 --days 2`), with no pause as long as a second.
+- test/audit.py's checks of the odds, the coach and auto in 45 first-day towns with the most debt or
+  the most choices. Every figure was right, and `odds` took under 5 ms.
+- The brokers' strength, in 600 games for each pairing, with the seats rotated. Quill beat Pip in
+  457, Sable beat Pip in 572, and Sable beat Quill in 553, so "easy" and "hard" are fair.
+- Cheap ways to beat Pip and Quill, in 200 games each, steering by the coach. Always passing won 8,
+  always bidding the least won 30, and always bidding the whole purse won none. Auto won 60.
+- Answers that come a byte at a time, with a byte-order mark or CRLF, or after a two-minute wait.
+  Stopping and resuming the game in mid-answer, non-blocking pipes, an empty environment and other
+  locales. Each printed the same game. Two games that share one input each read only their own lines.
+- A terminal that hangs up on a half-typed bid. The bid isn't made, and the exit code is 1.
+- About 50 more command lines: `--help`, repeated and misspelt options, options among the names,
+  and names with bad UTF-8, joiners or direction marks. Tables with wide names and emoji.
+
 ## 2027-01-09, at 5793142
 **No bug found.**
 
