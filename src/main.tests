@@ -403,6 +403,31 @@ test "auto passes on a lot that it can't afford, and bids on later ones" with sc
   })
 }
 
+test "auto bids the whole purse if that's less than its usual bid" with scenarios {
+  with_game(() => {
+    shown = run_command("--coach --seed 14", input: "auto\nquit\n").stdout
+    expect shown.contains("""
+        It averages 24.0 coins, and its chance of earning is 98%.
+        Quill bids 9.
+        Player bids 10.
+        Pip passes.
+        Sold to Player for 10 coins.
+      """)
+    expect bids_of("Player", shown)[8..] == [10, 0, 0, 0] and shown.count("or pass?") == 1
+    expect shown.contains("Coins: Player 0, Pip 0, Quill 0.\n\nPlayer, whom should the Grocer pay?")
+  })
+}
+
+test "someone whose whole purse is outbid stays on auto, and bids it again" with scenarios {
+  with_game(() => {
+    game = run_command("Ann Bo --seed 25 --days 1", input: "auto\nauto\ng\nb\ng\nt\nb\nd\n")
+    expect bids_of("Ann", game.stdout)[6..] == [5, 0, 5, 0, 5, 0]
+    expect bids_of("Bo", game.stdout)[6..] == [7, 19, 6, 5, 0, 0]
+    expect game.exit_code == 0 and game.stdout.count("or pass?") == 2
+    expect game.stdout.ends_with("\nAnn and Bo share the win with 100 coins each.\n")
+  })
+}
+
 test "a game on auto goes as if the same bids had been typed" with scenarios {
   with_game(() => {
     args = "--seed 7 --days 2"
