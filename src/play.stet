@@ -240,12 +240,16 @@ fn sell_claims(
   claim before Auto.bid(_, auction) { has_asked_for_auto(auction.bidder()) }
   claim before ask_for_bid(auction, _, _) { not has_asked_for_auto(auction.bidder()) }
 
-  // From then on, no bid in their name is more than three quarters of the lot's average.
+  // From then on, no bid in their name is more than three quarters of the lot's average. Nor do
+  // they pass, or bid less, when they could have made a higher bid within that.
   claim before Auction.bid(auction, amount) {
     if has_asked_for_auto(auction.bidder()) {
       last Odds.average(used, auction.lot()) returned average
         and used.town == town
         and 4 * 10 * amount <= 3 * average
+        and every higher: Coins {
+          if higher > amount and auction.refusal(higher) is none { 4 * 10 * higher > 3 * average }
+        }
     }
   }
 
