@@ -1,10 +1,7 @@
 # Notes
 
 ## Open questions about the spec
-- **What should auto do when it can't afford its bid?** The ticket has it bid exactly three quarters
-  of the average whenever that beats the best bid, but nobody may spend coins that they don't have
-  (rule 5). For now it passes on that lot, and stays on for the later ones, so a bid that it makes
-  is always exactly the ticket's. It could instead bid the whole purse, if that beats the best bid.
+None.
 
 ## Rules that must always hold
 1. The note only moves along an unpaid debt of whoever holds it.
@@ -27,7 +24,8 @@
     average is more than the claim could still earn.
 15. In the coach's review, each player's costs and earnings add up to their "spent" and "collected"
     in the accounts.
-16. Auto never bids more than three quarters of a lot's printed average.
+16. Auto never bids more than the purse, or more than three quarters of a lot's printed average. It
+    only passes when no bid within both would beat the best.
 17. Auto only bids for someone who asked for it that day, and it never steers.
 18. With auto, the towns and the brokers' moves are just what they'd be if the same bids had been
     typed.

@@ -84,8 +84,9 @@ Type `auto`, in full, at any bid, and you aren't asked for another that day:
 
 On that lot and each later one, your bid is three quarters of the lot's average, rounded down to a
 whole coin. It goes by the average as the coach prints it, so 8.6 gives 6, 4.0 gives 3, and 1.3 gives
-0. You bid exactly that if it beats the best bid and you can afford it, and otherwise you pass. Auto
-keeps nothing back for later lots, so it can spend your whole purse.
+0. If you have less than that, your bid is your whole purse, since auto keeps nothing back for later
+lots. You bid exactly that amount if it beats the best bid so far, and otherwise you pass. So a purse
+that only equals the best bid passes, as does an empty one. Either way, you stay on auto.
 
 It works with or without `--coach`, and any number of people can be on it. You still steer for
 yourself, and the next day you're asked for your bids again.
@@ -136,8 +137,9 @@ yourself, and the next day you're asked for your bids again.
 **Auto**
 - It only bids for someone who answered `auto` to a bid that day, and it makes all their bids from
   then until the auction ends. It never steers.
-- It takes the lot's average to one decimal, and bids three quarters of that, rounded down, if that
-  beats the best bid and you can afford it. Otherwise it passes. The average itself is only tested.
+- It takes the lot's average to one decimal, and bids three quarters of that, rounded down, or your
+  whole purse if that's less. It only passes when no bid within both would beat the best. The
+  average itself is only tested.
 
 ## Where the proofs stop
 They begin once the command line is read and the players are seated, and end with the values that

@@ -33,24 +33,33 @@ pub fn Auto.bid(self, auction: Auction) -> Coins {
   claim last Odds.average(used, auction.lot()) returned average
     and used.town == @town
     and result == bid_for(auction, average)
+    and is_highest_within(result, auction, average)
 
   odds = @odds else panic("somebody is on auto")
   bid_for(auction, odds.average(auction.lot()))
 }
 
+// Says that this bid or pass is within three quarters of the average, and that no higher bid which
+// the auction would accept is.
+pub spec fn is_highest_within(amount: Coins, auction: Auction, average: Average) -> Bool {
+  4 * 10 * amount <= 3 * average and every higher: Coins {
+    if higher > amount and auction.refusal(higher) is none { 4 * 10 * higher > 3 * average }
+  }
+}
+
 fn bid_for(auction: Auction, average: Average) -> Coins {
-  // It's the most whole coins within three quarters of the average, if that beats the best bid and
-  // the bidder has them. Otherwise it's a pass.
+  // It's the most whole coins within three quarters of the average, or the whole purse if that's
+  // less, so long as it beats the best bid. Otherwise it's a pass.
   claim every most: Int {
     if 4 * 10 * most <= 3 * average < 4 * 10 * (most + 1) {
-      result
-        == if auction.best.amount < most <= auction.purses[auction.bidder()] { most } else { pass }
+      offer = min(most, auction.purses[auction.bidder()])
+      result == if offer > auction.best.amount { offer } else { pass }
     }
   }
 
-  // Three quarters, rounded down. An average is in tenths of a coin.
-  amount = average * 3 / 40
+  claim is_highest_within(result, auction, average)
 
-  // It's exactly that amount or nothing, so a bidder who can't afford it passes.
-  if auction.refusal(amount) is none { amount } else { pass }
+  // Three quarters, rounded down. An average is in tenths of a coin.
+  amount = min(average * 3 / 40, auction.purses[auction.bidder()])
+  if amount > auction.best.amount { amount } else { pass }
 }

@@ -15,7 +15,12 @@ test "a bid that wouldn't beat the best is a pass" {
   expect bid_for(facing(best: each(6, 7), purse: 50), 86) == pass
 }
 
-test "a bid that's more than the purse is a pass" {
-  expect bid_for(facing(best: 2, purse: 6), 86) == 6
-  expect bid_for(facing(best: 2, purse: each(0, 3, 5)), 86) == pass
+test "a bid that's more than the purse is cut to the whole purse" {
+  purse = each(3, 5, 6)
+  expect bid_for(facing(best: 2, purse: purse), 86) == purse
+}
+
+test "a purse that can't beat the best bid passes" {
+  expect bid_for(facing(best: 2, purse: each(0, 1, 2)), 86) == pass
+  expect bid_for(facing(best: pass, purse: 0), 86) == pass
 }

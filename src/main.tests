@@ -392,13 +392,13 @@ test "auto has to be typed in full, and makes no sense when steering" with scena
   })
 }
 
-test "auto passes on a lot that it can't afford, and bids on later ones" with scenarios {
+test "auto spends the last coins on the first lot that they can buy" with scenarios {
   with_game(() => {
     // Ann has 6 coins left after the first lot. Auto would bid 10 on the second, and 5 on the
     // third.
     input = "44\np\np\nauto\n" + "p\n".repeat(10) + "quit\n"
     shown = run_command("Ann Bo --seed 228", input: input).stdout
-    expect bids_of("Ann", shown) == [44, 0, 5, 0, 0, 0, 0, 0, 0, 1, 0, 0]
+    expect bids_of("Ann", shown) == [44, 6, 0, 0, 0, 0, 0, 0, 0, 0, 0, 0]
     expect shown.count("Ann, you have") == 2 and shown.contains("Coins: Ann 0, Bo 50.")
   })
 }

@@ -4,7 +4,7 @@ import random
 import system
 import ./answer
 import ./auction { Auction, Start, pass, spent }
-import ./auto { Auto }
+import ./auto { Auto, is_highest_within }
 import ./broker { Broker }
 import ./day { Coins, Day, Seat, collected, could_earn }
 import ./odds { Odds }
@@ -246,10 +246,7 @@ fn sell_claims(
     if has_asked_for_auto(auction.bidder()) {
       last Odds.average(used, auction.lot()) returned average
         and used.town == town
-        and 4 * 10 * amount <= 3 * average
-        and every higher: Coins {
-          if higher > amount and auction.refusal(higher) is none { 4 * 10 * higher > 3 * average }
-        }
+        and is_highest_within(amount, auction, average)
     }
   }
 

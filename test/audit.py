@@ -11,6 +11,7 @@ import subprocess
 from collections import Counter
 from fractions import Fraction
 from functools import cache
+from itertools import product
 
 NOTE = 20
 COMMISSION = 10
@@ -230,8 +231,8 @@ def audit_bids(lot, purses, opener, on_auto, average):
                 on_auto.add(name)
         if name in on_auto:
             wanted = three_quarters(average())
-            assert amount == (wanted if wanted in allowed else 0), lot
-            auto_outcomes["bid" if amount else "too low" if wanted <= best else "too dear"] += 1
+            assert amount == max(bid for bid in allowed if bid <= wanted), lot
+            auto_outcomes["bid" if amount else "pass", "short" if purses[name] < wanted else "enough"] += 1
         bids.append((name, amount))
         best = max(best, amount)
 
@@ -377,7 +378,7 @@ for seed in range(5):
 check(["Pip", "Quill"], 200, -(2**63))
 check_every_way(["Sable"] + [f"Guest{number}" for number in range(40)], 1, 2**63 - 1)
 check_auto(["Sable"] + [f"Guest{number}" for number in range(40)], 1, 2**63 - 1)
-assert set(auto_outcomes) == {"bid", "too low", "too dear"}, auto_outcomes
+assert set(auto_outcomes) == set(product(["bid", "pass"], ["short", "enough"])), auto_outcomes
 
 # Input that can't be read, since it's a folder, cuts the game short.
 unread = subprocess.run([os.environ["PROGRAM"]], stdin=os.open(".", os.O_RDONLY), capture_output=True)
