@@ -525,6 +525,52 @@ test "what a lot could earn changes no lower bid, and doesn't limit a person" wi
   })
 }
 
+test "on the last day, a broker takes a sure win, and announces no aim" with scenarios {
+  with_game(() => {
+    shown = run_command("Pip Quill Sable --seed 240").stdout
+    expect shown.contains("\nSable sends the note to the Grocer.\n 11. The Smith pays the Grocer")
+    expect shown.ends_with("\nSable wins with 93 coins.\n")
+  })
+}
+
+// These are Ann's answers on the first day of seed 201.
+const answers_201 = "1\npass\n3\n1\n4\n5\n1\npass\npass\n1\n2\npass\ng\ns\n"
+
+test "a one-day game's only day is its last" with scenarios {
+  with_game(() => {
+    shown = run_command("Ann --seed 201 --days 1", input: answers_201).stdout
+    expect shown.contains("\nQuill sends the note to the Tailor.\n 10. The Grocer pays the Tailor")
+    expect shown.ends_with("\nQuill wins with 78 coins.\n")
+  })
+}
+
+test "on an earlier day, a broker doesn't steer to be ahead at dusk" with scenarios {
+  with_game(() => {
+    shown = run_command("Ann --seed 201 --days 2", input: answers_201 + "quit\n").stdout
+    expect shown.contains("\nQuill makes for a dead end at the Baker's door.\n 10. The Grocer pays")
+    expect shown.contains("Coins: Ann 71, Pip 41, Quill 68.\nPip opens the bidding")
+  })
+}
+
+test "a broker makes sure of a shared win" with scenarios {
+  with_game(() => {
+    input = "1\n4\n5\n1\n4\n3\n1\npass\npass\n1\npass\n1\ng\ng\ns\n"
+    shown = run_command("Ann --seed 248 --days 1", input: input).stdout
+    expect shown.contains("\nQuill sends the note to the Baker.\n 18. The Doctor pays the Baker")
+    expect shown.ends_with("\nPip and Quill share the win with 90 coins each.\n")
+  })
+}
+
+test "even Pip sees a sure win that's several choices away" with scenarios {
+  with_game(() => {
+    input = "1\npass\npass\n1\npass\n6\n1\npass\n1\n1\n1\n1\nf\nf\ng\ng\n"
+    shown = run_command("Ann --seed 218 --days 1", input: input).stdout
+    expect shown.contains("\nPip sends the note to the Baker.\n 16. The Smith pays the Baker")
+    expect shown.contains("\nPip makes for a dead end at the Farmer's door.\n 22. The Smith pays")
+    expect shown.ends_with("\nPip wins with 100 coins.\n")
+  })
+}
+
 // Returns each day's ledger at dawn, without the purses.
 fn towns_in(game: CommandResult) -> List<Text> {
   game.stdout.split_text("=== Day ").list()[1..].map(day => "{day.cut_text(" Coins: ").0}")
