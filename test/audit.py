@@ -19,9 +19,10 @@ NEARBY = 4  # the most payments to a dead end that a broker announces
 RESIDENTS = ["Baker", "Doctor", "Farmer", "Grocer", "Miller", "Smith", "Tailor"]
 BROKERS = ["Pip", "Quill", "Sable"]
 REVIEW = r"\nHow the claims did:\n((?:  .*\n)+)"
+BROKERS_CHOICE = r"^(\w+) (?:sends the|spots a|makes for) .*\n.* pays the (\w+)"
 JUNK = [b"", b"help", b"ledger", b"-1", b"9" * 30, b"\xff\xfe", b"x" * 5000, b"q", b"qui", b"3 4"]
 
-auto_outcomes = Counter()
+auto_outcomes, changed_choices = Counter(), Counter()
 
 
 def answer(question, dice, tries_auto):
@@ -198,6 +199,21 @@ def audit_plan(talk, broker, debt, owed, owners, seats):
         assert f"{broker} sends the note to the {debt[1]}." in talk, talk
 
 
+def sure_creditors(player, owed, owners, holder, purses):
+    """Returns the creditors after whom every journey ends with this player a winner."""
+
+    @cache
+    def is_sure(debt, debts, coins):
+        left, richer, to = dict(debts), dict(coins), debt[1]
+        left[debt] -= NOTE
+        richer[owners[debt]] += COMMISSION
+        if onward := creditors_of(to, left):
+            return all(is_sure((to, then), tuple(left.items()), tuple(richer.items())) for then in onward)
+        return richer[player] == max(richer.values())
+
+    return [to for to in creditors_of(holder, owed) if is_sure((holder, to), tuple(owed.items()), tuple(purses.items()))]
+
+
 def audit_answers(talk, question, allowed, played):
     """The same question is put until an answer is allowed, and that answer is what's played."""
     exchanges = re.findall(r"^(.*)\n> (.*)$", talk, re.M)
@@ -267,7 +283,8 @@ def audit_auction(text, holder, purses, first):
     return owed, owners
 
 
-def audit_day(text, purses, turn, is_coached):
+def audit_day(text, purses, turn, is_coached, is_last):
+    """On the last day, returns the creditors that were sure at each choice by a broker."""
     names = list(purses)
     morning, afternoon = text.split("The claims are sold")
     journey = [re.search(r"The (\w+) has the note", morning)[1]]
@@ -279,7 +296,7 @@ def audit_day(text, purses, turn, is_coached):
     def creditors():
         return creditors_of(journey[-1], owed)
 
-    chooser, talk = None, ""
+    chooser, talk, were_sure = None, "", []
     for line in afternoon.splitlines():
         talk += line + "\n"
         if choice := re.match(r"(\w+)(, whom should| sends the| spots a| makes for)", line):
@@ -302,6 +319,10 @@ def audit_day(text, purses, turn, is_coached):
             assert re.findall(r"at dusk if the (\w+)", talk) == creditors() * comparisons, talk
             if chooser in BROKERS:
                 audit_plan(talk, chooser, debt, owed, owners, len(names))
+            if chooser in BROKERS and is_last:
+                sure = sure_creditors(chooser, owed, owners, debtor, purses)
+                assert creditor in sure or not sure, f"{chooser} was sure to win by paying one of {sure}:\n{talk}"
+                were_sure.append(sure)
             turn += is_choice
             chooser, talk = None, ""
             owed[debt] -= NOTE
@@ -322,18 +343,25 @@ def audit_day(text, purses, turn, is_coached):
     ]
     if is_coached:
         audit_coach(text, owed_at_dawn, owners, journey)
+    return were_sure
+
+
+def audit_game(text, names, days, is_coached):
+    """Returns the creditors that were sure at each choice by a broker on the last day."""
+    purses = dict.fromkeys(names, 50)
+    assert text.count("=== Day ") == days
+    for number, day in enumerate(text.split("=== Day ")[1:]):
+        were_sure = audit_day(day, purses, number, is_coached, is_last=number == days - 1)
+    most = max(purses.values())
+    winners = " and ".join(name for name in names if purses[name] == most)
+    assert re.match(f"{winners} (wins|share the win) with {most} coin", text.splitlines()[-1])
+    return were_sure
 
 
 def check(names, days, seed, flags=(), is_curious=False, tries_auto=False):
     print(names, days, seed, flags, is_curious, tries_auto)
     text = play(names, days, seed, flags, is_curious, tries_auto)
-    purses = dict.fromkeys(names, 50)
-    assert text.count("=== Day ") == days
-    for number, day in enumerate(text.split("=== Day ")[1:]):
-        audit_day(day, purses, number, "--coach" in flags)
-    most = max(purses.values())
-    winners = " and ".join(name for name in names if purses[name] == most)
-    assert re.match(f"{winners} (wins|share the win) with {most} coin", text.splitlines()[-1])
+    audit_game(text, names, days, "--coach" in flags)
     return text
 
 
@@ -366,6 +394,24 @@ def check_auto(names, days, seed):
     assert game.returncode == 0 and seen == expected
 
 
+def check_last_day(names, days, seed):
+    """A game goes just like one that's a day longer, until a broker has to change its choice to be
+    sure of winning. It then pays the first sure creditor, and announces nothing more.
+    """
+    print(names, days, seed, "against a longer game")
+    text, longer = (play(names, length, seed, (), False, False) for length in (days, days + 1))
+    were_sure = audit_game(text, names, days, is_coached=False)
+    shown, usual = (re.split(r"=== Day .*", game)[1 : days + 1] for game in (text, longer))
+    assert shown[:-1] == usual[:-1]
+    for sure, choice in zip(were_sure, re.finditer(BROKERS_CHOICE, usual[-1], re.M)):
+        broker, creditor = choice.groups()
+        if sure and creditor not in sure:
+            assert shown[-1].startswith(f"{usual[-1][: choice.start()]}{broker} sends the note to the {sure[0]}.\n")
+            changed_choices[broker] += 1
+            return
+    assert shown[-1].startswith(usual[-1])
+
+
 for seed in range(5):
     check_every_way(["Ann", "Bo"], 3, seed)
     check_every_way(["Ann", "Pip", "Quill"], 3, seed)
@@ -373,6 +419,11 @@ for seed in range(5):
     check_auto(["Ann", "Bo"], 3, seed)
     check_auto(["Ann", "Pip", "Quill"], 3, seed)
     check_auto(["Sable", "Ann", "Bo", "Quill", "Pip"], 2, seed)
+
+for seed in range(100):
+    check_last_day(["Pip", "Quill", "Sable"], 1, seed)
+    check_last_day(["Ann", "Pip", "Quill"], 1 + seed % 3, seed)
+assert set(changed_choices) == set(BROKERS), changed_choices
 
 # A long game, and a table with more players than claims.
 check(["Pip", "Quill"], 200, -(2**63))
