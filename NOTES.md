@@ -29,6 +29,8 @@ None.
 17. Auto only bids for someone who asked for it that day, and it never steers.
 18. With auto, the towns and the brokers' moves are just what they'd be if the same bids had been
     typed.
+19. On the last day, a broker that can make sure of winning by its choice of creditor does so. A
+    shared win counts.
 
 ## Other rules
 - Debts are £20 to £80. Nobody owes the same creditor two debts, though two may owe each other.

@@ -35,6 +35,18 @@ You can type `ledger`, `odds`, `help` or `quit` at any question. This is part of
       Baker   £40 (Pip)    then on to Miller (Quill) or Smith (Quill) or Tailor (Player)
       Tailor  £60 (Quill)  then on to Baker (Player) or Doctor (Pip)
 
+## Brokers on the last day
+A creditor is *sure* for a broker if, once that creditor is paid, every possible journey until dusk
+ends with the broker a winner, whoever makes the later choices. A shared win counts.
+
+On the game's last day, which is a one-day game's only day, every broker checks this at each of its
+choices. If its usual choice is sure, or no creditor is, it chooses and announces as usual. Otherwise
+it pays the first sure creditor in the ledger's order, and announces no loop or dead end:
+
+    Sable sends the note to the Grocer.
+
+This has no effect on earlier days, or on the brokers' bids.
+
 ## The odds
 Suppose that at every choice from now until dusk, each creditor whom the holder still owes is equally
 likely, whatever the amounts. A claim's *average* is what it would then earn from now on, and its
@@ -59,7 +71,7 @@ The figures are worked out exactly and rounded once, with halves going up. A cha
 round to 0% or 100% is shown as `<1%` or `>99%`.
 
 **Real players don't steer at random.** They steer toward their own claims and away from yours, so
-take the figures as a guide. The brokers don't use them.
+take the figures as a guide. The brokers don't go by the averages.
 
 ## The coach
 `--coach` shows each lot's average and chance, and puts the "Average at dusk if" lines under each
@@ -157,6 +169,7 @@ work out a broker's bid. It's only tested that none of the three works out an ex
 - The command line, the seating, the exit codes, and that the same answers give the same game.
 - Turning what you type into a bid, a name, or a request such as `help`.
 - How well the brokers play, and that they do bid, and do spot loops and dead ends.
+- That a broker takes a sure win on the last day, and otherwise makes its usual choice.
 - That a broker who would bid more than a claim could earn bids exactly that much, if it's enough.
 - That the averages and chances are exactly right, and that `odds` works from the current position.
 - That the review puts each cost and each commission in the right claim's row.
@@ -170,3 +183,5 @@ each answer against the move that follows, each broker's bid against the printed
 the printed ledgers, plans and accounts against those books. It works out the odds for itself, and
 replays games with `odds` and `--coach` to check each figure, and that no other line changes. It
 checks auto's bids against its own averages, and plays those games again with the same bids typed.
+On the last day, it works out which creditors are sure at each broker's choice. It also compares games
+with the same ones a day longer, to check that a broker only changes its choice to take a sure win.

@@ -2,6 +2,7 @@
 import random
 import ./auction { Auction, pass }
 import ./day { Coins, Day, Seat, collected, commission, could_earn }
+import ./sure { sure_payments }
 import ./town { Resident, Town }
 
 // `foresight` is how many choices a broker looks ahead, counting everyone's. `nerve` is the
@@ -54,12 +55,12 @@ spec fn is_true_of(aim: Aim?, day: Day, future: Day) -> Bool {
   }
 }
 
-pub fn Broker.steer(self, day: Day) -> Plan {
+pub fn Broker.steer(self, day: Day, is_last_day: Bool) -> Plan {
   require not day.is_over()
   claim day.town.can_pay(result.debt)
 
   // What a broker announces is true of a way that the day could go, starting with its own payment.
-  claim any aim_of(_, future) returned aim {
+  claim (is_last_day and result.aim is none) or any aim_of(_, future) returned aim {
     aim == result.aim
       and leads_to(day, future)
       and future.journey.get(day.journey.size) == result.debt
@@ -67,6 +68,13 @@ pub fn Broker.steer(self, day: Day) -> Plan {
   }
 
   (debt, future) = best_choice(day, @foresight)
+
+  // The best lead that a broker foresees needn't be a win, so a sure win comes before it.
+  if is_last_day {
+    sure = sure_payments(day)
+    if sure.first() is some(first) and not sure.has(debt) { return Plan { debt: first, aim: none } }
+  }
+
   Plan { debt, aim: aim_of(day, future) }
 }
 

@@ -15,12 +15,13 @@ fn fork(owners: List<Seat>) -> Day {
 }
 
 test "a broker takes a loop that it profits from, even by way of a rival's claim" {
-  expect each(Broker.all).steer(fork([0, 1, 0, 0]))
+  expect each(Broker.all).steer(fork([0, 1, 0, 0]), is_last_day: false)
     == Plan { debt: 1, aim: :circuit([:baker, :smith, :tailor, :baker]) }
 }
 
 test "a broker takes a dead end to keep a rival from a loop" {
-  expect each(Broker.all).steer(fork([1, 0, 1, 1])) == Plan { debt: 0, aim: :dead_end(:miller) }
+  expect each(Broker.all).steer(fork([1, 0, 1, 1]), is_last_day: false)
+    == Plan { debt: 0, aim: :dead_end(:miller) }
 }
 
 test "a broker doesn't call it a dead end where the note would only be waiting for a choice" {
@@ -32,7 +33,7 @@ test "a broker doesn't call it a dead end where the note would only be waiting f
     owes(:smith, :tailor),
   ]
   day = Day(Town(debts, :baker), owners: [1, 0, 1, 1], purses: [0, 0], turn: 0)
-  expect Broker.pip.steer(day) == Plan { debt: 1, aim: none }
+  expect Broker.pip.steer(day, is_last_day: false) == Plan { debt: 1, aim: none }
 }
 
 test "a broker doesn't call a loop profitable if it only breaks even" {
@@ -52,19 +53,46 @@ test "foresight sees what a rival would do with the note" {
     owes(:grocer, :miller),
   ]
   day = Day(Town(debts, :baker), owners: [1, 0, 0, 1, 1, 1], purses: [0, 0], turn: 0)
-  expect Broker.pip.steer(day).debt == 1
-  expect each(Broker.quill, Broker.sable).steer(day).debt == 0
+  expect Broker.pip.steer(day, is_last_day: false).debt == 1
+  expect each(Broker.quill, Broker.sable).steer(day, is_last_day: false).debt == 0
+}
+
+// Paying the Doctor or the Miller ends the day, with 10 coins for seat 2. Paying the Smith is
+// better for seat 0's lead over both rivals together: it collects 10, though seat 1 then
+// collects 20.
+fn last_choice(purses: List<Coins>) -> Day {
+  debts: List<Debt> = [
+    owes(:baker, :doctor),
+    owes(:baker, :miller),
+    owes(:baker, :smith),
+    owes(:smith, :tailor),
+    owes(:tailor, :grocer),
+  ]
+  Day(Town(debts, :baker), owners: [2, 2, 0, 1, 1], purses, turn: 0)
+}
+
+test "on the last day, a broker gives up its usual choice for the first sure one" {
+  broker = each(Broker.all)
+  day = last_choice([30, each(21, 30), each(0, 20)])
+  expect broker.steer(day, is_last_day: false) == Plan { debt: 2, aim: :dead_end(:grocer) }
+  expect broker.steer(day, is_last_day: true) == Plan { debt: 0, aim: none }
+}
+
+test "a broker keeps its usual choice and its aim if that's sure too, or if nothing is" {
+  day = last_choice([30, each(0, 20, 31), 0])
+  expect each(Broker.all).steer(day, is_last_day: true) == Plan { debt: 2, aim: :dead_end(:grocer) }
 }
 
 test "a broker's moves are legal, and a loop that it names is really there" (
   seed: Int,
   broker: Broker,
+  is_last_day: Bool,
 ) {
   var rng = random.new(seed)
   town = deal.town_at_dawn(edit rng)
   var day = Day(town, List.filled_by(12, _ => Seat(rng.below(3))), [0, 0, 0], 0)
   while not day.is_over() {
-    plan = broker.steer(day)
+    plan = broker.steer(day, is_last_day)
     if plan.aim is some(:circuit(stops)) {
       expect stops.first() == day.town.holder and stops.last() == day.town.holder
       expect stops[1] == day.town.debts[plan.debt].creditor
@@ -119,7 +147,10 @@ fn contest(brokers: [Broker], seed: Int) -> List<Coins> {
   }
 
   var day = Day(town, auction.owners, auction.purses, first)
-  while not day.is_over() { day.pay(brokers[day.turn].steer(day).debt) }
+  while not day.is_over() {
+    day.pay(brokers[day.turn].steer(day, is_last_day: false).debt)
+  }
+
   day.purses
 }
 

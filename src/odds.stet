@@ -162,6 +162,11 @@ fn Odds.chance_that(self, happens: fn(Town) -> Bool) -> Chance {
   chance(part, part.add(rest))
 }
 
+// Says whether this is true at dusk, however the note is steered.
+pub fn Odds.is_certain(self, happens: fn(Town) -> Bool) -> Bool {
+  @endings.all(ending => happens(ending.town))
+}
+
 // The chance that the claim on this debt earns at least one more commission.
 pub fn Odds.chance_of_earning(self, debt: Int) -> Chance {
   require 0 <= debt < @town.debts.size

@@ -273,7 +273,7 @@ fn sell_claims(
   auction
 }
 
-fn next_payment(day: Day, players: [Player], is_coached: Bool) -> Int {
+fn next_payment(day: Day, players: [Player], is_coached: Bool, is_last_day: Bool) -> Int {
   require not day.is_over() and players.size == day.purses.size
   claim if succeeds { day.town.can_pay(result) }
 
@@ -281,8 +281,9 @@ fn next_payment(day: Day, players: [Player], is_coached: Bool) -> Int {
   claim if options(day.town) == 1 { succeeds and ask never called and Broker.steer never called }
   claim if succeeds and options(day.town) > 1 {
     match players[day.turn].broker {
-      some(broker) =>
-        ask never called and last Broker.steer(broker, day) returned plan and plan.debt == result
+      some(broker) => ask never called
+        and last Broker.steer(broker, day, is_last_day) returned plan
+        and plan.debt == result
       none => last ask_for_payment(day) returned result
     }
   }
@@ -293,7 +294,7 @@ fn next_payment(day: Day, players: [Player], is_coached: Bool) -> Int {
   if day.forced_payment() is some(debt) { return debt }
   player = players[day.turn]
   broker = player.broker else return ask_for_payment(day, names_of(players), is_coached)
-  plan = broker.steer(day)
+  plan = broker.steer(day, is_last_day)
   Console.print(view.plan(plan, day.town, player.name))
   plan.debt
 }
@@ -305,18 +306,21 @@ spec fn is_up_to_date(now: Day, start: Day) -> Bool {
     and now.journey == start.journey + next_payment.calls.filter_map(call => call.result)
 }
 
-fn pass_the_note(edit day: Day, players: [Player], is_coached: Bool) {
+fn pass_the_note(edit day: Day, players: [Player], is_coached: Bool, is_last_day: Bool) {
   // Unless a player leaves, the day goes on for as long as the holder has someone to pay.
   claim if succeeds { day.is_over() }
   claim fails == ask failed _
   claim day.outset == old day.outset and day.owners == old day.owners
 
   // The journey is made of the payments that were settled on, each in the day as it then stood.
-  claim before next_payment(now, seated, _) { seated == players and is_up_to_date(now, old day) }
+  claim before next_payment(now, seated, _, is_last) {
+    seated == players and is_last == is_last_day and is_up_to_date(now, old day)
+  }
+
   claim if succeeds { is_up_to_date(day, old day) }
 
   while not day.is_over() {
-    debt = next_payment(day, players, is_coached)
+    debt = next_payment(day, players, is_coached, is_last_day)
     day.pay(debt) catch _ { panic("the payment was checked") }
     Console.print(view.payment(day, debt, names_of(players)))
   }
@@ -330,13 +334,15 @@ pub fn one_day(
   first: Seat,
   players: [Player],
   is_coached: Bool,
+  is_last_day: Bool,
   edit rng: random.Rng,
 ) -> List<Coins> {
   // The note sets out with the owners and purses that the auction ended with, and with everyone in
   // the seat that they bid from.
-  claim before pass_the_note(day, seated, _) {
+  claim before pass_the_note(day, seated, _, is_last) {
     last sell_claims(town, purses, first, players) returned auction
       and seated == players
+      and is_last == is_last_day
       and day.town == town
       and day.turn == first
       and day.journey.is_empty()
@@ -349,7 +355,7 @@ pub fn one_day(
   claim if succeeds {
     result.size == purses.size
       and last sell_claims returned auction
-      and any pass_the_note(day, _, _) returned _ {
+      and any pass_the_note(day, _, _, _) returned _ {
         day.is_over() and day.outset.town == town and every seat, purse in result {
           purse
             == purses[seat]
@@ -376,7 +382,7 @@ pub fn one_day(
   var day = Day(town, auction.owners, auction.purses, first)
   Console.print("\nThe claims are sold, and the note sets out.")
   Console.print("{overview(town, day.owners, day.purses, names)}\n")
-  pass_the_note(edit day, players, is_coached)
+  pass_the_note(edit day, players, is_coached, is_last_day)
 
   Console.print("\n{view.dusk(day)}\n\n{view.accounts(purses, auction, day, names)}")
   if coaching is some(odds) {
