@@ -130,6 +130,9 @@ yourself, and the next day you're asked for your bids again.
 - A loop or a dead end that a broker names is one that the note could really take, starting with
   the broker's own payment. The broker would get more than an even share of that loop's commissions,
   and whoever is at the dead end would owe nothing by then. Rivals may still steer elsewhere.
+- On the last day, a broker that has a sure creditor pays a sure one. If its usual choice isn't sure,
+  it pays the first that is, and names no loop or dead end. In every other case, and on every earlier
+  day, it makes its usual choice and announcement.
 
 **The game**
 - The auction starts with the purses at dawn, and the note sets out with the owners and purses that
@@ -168,8 +171,7 @@ work out a broker's bid. It's only tested that none of the three works out an ex
 - What a town is dealt: twelve different debts of £20 to £80, with everyone owing somebody.
 - The command line, the seating, the exit codes, and that the same answers give the same game.
 - Turning what you type into a bid, a name, or a request such as `help`.
-- How well the brokers play, and that they do bid, and do spot loops and dead ends.
-- That a broker takes a sure win on the last day, and otherwise makes its usual choice.
+- How good the brokers' usual choices are, and that they do bid, and do spot loops and dead ends.
 - That a broker who would bid more than a claim could earn bids exactly that much, if it's enough.
 - That the averages and chances are exactly right, and that `odds` works from the current position.
 - That the review puts each cost and each commission in the right claim's row.

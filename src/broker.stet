@@ -1,8 +1,8 @@
 // The computer players. They try their ideas out on copies of the day, under its own rules.
 import random
 import ./auction { Auction, pass }
-import ./day { Coins, Day, Seat, collected, commission, could_earn }
-import ./sure { sure_payments }
+import ./day { Coins, Day, Seat, collected, commission, could_earn, leads_to }
+import ./sure { is_sure, sure_payments }
 import ./town { Resident, Town }
 
 // `foresight` is how many choices a broker looks ahead, counting everyone's. `nerve` is the
@@ -24,14 +24,6 @@ pub type Aim =
   | dead_end(Resident)
 
 pub data Plan { debt: Int, aim: Aim? }
-
-// Says that `future` is this same day, after any number of further payments.
-spec fn leads_to(day: Day, future: Day) -> Bool {
-  future.outset == day.outset
-    and future.owners == day.owners
-    and day.journey.size <= future.journey.size
-    and future.journey[..day.journey.size] == day.journey
-}
 
 // Says that whoever has the turn would collect more than an even share of this route's commissions.
 spec fn is_profitable(route: [Int], day: Day) -> Bool {
@@ -58,6 +50,24 @@ spec fn is_true_of(aim: Aim?, day: Day, future: Day) -> Bool {
 pub fn Broker.steer(self, day: Day, is_last_day: Bool) -> Plan {
   require not day.is_over()
   claim day.town.can_pay(result.debt)
+
+  // On the last day, a broker that can make sure of winning does so.
+  claim every debt: Int {
+    if is_last_day and is_sure(day, debt) { is_sure(day, result.debt) }
+  }
+
+  // It only gives up its usual choice for that, and then quietly takes the first that's sure.
+  spec usual = best_choice(day, @foresight)
+  spec has_to_change = is_last_day
+    and not is_sure(day, usual.0)
+    and any debt: Int { is_sure(day, debt) }
+  claim if has_to_change {
+    result.aim is none and every earlier in 0..result.debt { not is_sure(day, earlier) }
+  }
+
+  claim if not has_to_change {
+    result.debt == usual.0 and last aim_of(day, usual.1) returned aim and result.aim == aim
+  }
 
   // What a broker announces is true of a way that the day could go, starting with its own payment.
   claim (is_last_day and result.aim is none) or any aim_of(_, future) returned aim {

@@ -46,6 +46,14 @@ pub spec fn collected(journey: [Int], owners: [Seat], seat: Int) -> Int {
   commission * journey.count(debt => owners.get(debt) == seat)
 }
 
+// Says that `future` is this same day, after any number of further payments.
+pub spec fn leads_to(day: Day, future: Day) -> Bool {
+  future.outset == day.outset
+    and future.owners == day.owners
+    and day.journey.size <= future.journey.size
+    and future.journey[..day.journey.size] == day.journey
+}
+
 // What the claim on a debt earns if all of the debt is paid, which is a commission for each note.
 pub fn could_earn(debt: Debt) -> Coins {
   claim result * note_value == debt.owed * commission

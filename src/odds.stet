@@ -24,17 +24,40 @@ spec fn is_step(before: Town, after: Town) -> Bool {
   any debt in 0..before.debts.size { is_payment(before, after, debt) }
 }
 
-// Says that the town could go through these stages, a payment at a time, from `start` until dusk.
-spec fn is_journey(stages: [Town], start: Town, dusk: Town) -> Bool {
+// It's spec data so that there's no limit on its length.
+spec data Route { stages: List<Town> }
+
+// Says that the town could go through these stages, a payment at a time, from `start` to `end`.
+spec fn is_route(route: Route, start: Town, end: Town) -> Bool {
+  stages = route.stages
   stages.size > 0
     and stages[0] == start
-    and stages[stages.size - 1] == dusk
-    and dusk.is_dead_end()
+    and stages[stages.size - 1] == end
     and every at in 1..stages.size { is_step(stages[at - 1], stages[at]) }
 }
 
-spec fn can_end_as(start: Town, dusk: Town) -> Bool {
-  any stages: List<Town> { is_journey(stages, start, dusk) }
+spec fn can_reach(start: Town, end: Town) -> Bool {
+  any route: Route { is_route(route, start, end) }
+}
+
+pub spec fn can_end_as(start: Town, dusk: Town) -> Bool {
+  can_reach(start, dusk) and dusk.is_dead_end()
+}
+
+proof fn route_reaches(route: Route, start: Town, end: Town) {
+  require is_route(route, start, end)
+  claim can_reach(start, end)
+}
+
+proof fn step_reaches(start: Town, now: Town, next: Town) {
+  require can_reach(start, now) and is_step(now, next)
+  claim can_reach(start, next)
+
+  prove every route: Route {
+    if is_route(route, start, now) { can_reach(start, next) }
+  } by {
+    route_reaches(Route { stages: route.stages + [next] }, start, next)
+  }
 }
 
 spec fn has_positive_weights(spread: Spread) -> Bool {
@@ -42,12 +65,13 @@ spec fn has_positive_weights(spread: Spread) -> Bool {
 }
 
 pub type Odds { pub readonly town: Town, endings: List<Ending>, total_weight: Integer }
-  // No way for the day to end is left out, or counts for nothing.
+  // No way for the day to end is left out, made up, or counts for nothing.
   claim every dusk: Town {
     if can_end_as(@town, dusk) {
       any ending in @endings { ending.town == dusk }
     }
   }
+  claim every ending in @endings { can_end_as(@town, ending.town) }
   claim every ending in @endings { ending.weight.value() > 0 }
   claim @total_weight.value() == @endings.sum(ending => ending.weight.value())
 
@@ -57,10 +81,20 @@ pub fn Odds.new(town: Town) -> Odds uses nothing {
   var spread = Spread()
   spread[town] = Integer.from_int(1)
   spec var payments = 0
+  proof route_reaches(Route { stages: [town] }, town, town)
   while spread.any((now, _) => not now.is_dead_end()) {
     invariant payments >= 0 and has_positive_weights(spread)
-    invariant every stages: List<Town>, dusk: Town {
-      if is_journey(stages, town, dusk) { spread.has(stages[min(payments, stages.size - 1)]) }
+    invariant every now, _ in spread { can_reach(town, now) }
+    invariant every route: Route, dusk: Town {
+      if is_route(route, town, dusk) and dusk.is_dead_end() {
+        spread.has(route.stages[min(payments, route.stages.size - 1)])
+      }
+    }
+
+    prove every now: Town, next: Town {
+      if can_reach(town, now) and is_step(now, next) { can_reach(town, next) }
+    } by {
+      step_reaches(town, now, next)
     }
 
     spread = one_payment_later(spread)
@@ -82,6 +116,10 @@ fn one_payment_later(spread: Spread) -> Spread {
     }
   }
 
+  claim every next, _ in result {
+    any town, _ in spread { next == town or is_step(town, next) }
+  }
+
   var later = Spread()
   for town, weight in spread {
     ways = ways_on(town)
@@ -101,7 +139,11 @@ fn ways_on(town: Town) -> List<Town> {
     if is_step(town, next) { result.has(next) }
   }
 
-  claim if town.is_dead_end() { result == [town] }
+  claim if town.is_dead_end() {
+    result == [town]
+  } else {
+    every next in result { is_step(town, next) }
+  }
 
   if town.is_dead_end() { [town] } else { town.payable().map(debt => town.after(debt)) }
 }
@@ -162,9 +204,11 @@ fn Odds.chance_that(self, happens: fn(Town) -> Bool) -> Chance {
   chance(part, part.add(rest))
 }
 
-// Says whether this is true at dusk, however the note is steered.
-pub fn Odds.is_certain(self, happens: fn(Town) -> Bool) -> Bool {
-  @endings.all(ending => happens(ending.town))
+// Returns every way that the town could stand at dusk, however the note is steered.
+pub fn Odds.dusks(self) -> List<Town> {
+  claim every dusk: Town { result.has(dusk) == can_end_as(@town, dusk) }
+
+  @endings.map(ending => ending.town)
 }
 
 // The chance that the claim on this debt earns at least one more commission.

@@ -1,25 +1,96 @@
 // Which payments would make sure of a win for whoever has the turn, if the game ends at dusk.
-import ./day { Coins, Day, could_earn }
-import ./odds { Odds }
-import ./town { Town }
+import ./day { Coins, Day, Seat, collected, commission, could_earn, leads_to }
+import ./odds { Odds, can_end_as }
+import ./town { Town, note_value }
 
-// Returns the debts after which every journey ends in a win, in the ledger's order.
+// Says that this debt can be paid next, and that every journey from there ends in a win.
+pub spec fn is_sure(day: Day, debt: Int) -> Bool {
+  day.town.can_pay(debt) and every dusk: Town {
+    if can_end_as(day.town.after(debt), dusk) { wins(day, dusk) }
+  }
+}
+
+// Returns the sure debts, in the ledger's order.
 pub fn sure_payments(day: Day) -> List<Int> {
-  day.town.payable().filter(debt => Odds(day.town.after(debt)).is_certain(dusk => wins(day, dusk)))
+  claim every debt: Int { result.has(debt) == is_sure(day, debt) }
+  claim every at in 1..result.size { result[at - 1] < result[at] }
+
+  day.town.payable().filter(debt => always_wins_after(day, debt))
+}
+
+fn always_wins_after(day: Day, debt: Int) -> Bool {
+  claim result == is_sure(day, debt)
+
+  Odds(day.town.after(debt)).dusks().all(dusk => wins(day, dusk))
 }
 
 // A shared win counts.
 fn wins(day: Day, dusk: Town) -> Bool {
+  // It agrees with the purses of any day that's played on from here to that town.
+  claim every future: Day {
+    if leads_to(day, future) and future.town == dusk {
+      result == every other in future.purses { other <= future.purses[day.turn] }
+    }
+  }
+
   purses = purses_at(day, dusk)
   purses.all(other => other <= purses[day.turn])
 }
 
 // The purses depend on how much of each debt gets paid, and not on the order of the payments.
 fn purses_at(day: Day, dusk: Town) -> List<Coins> {
+  claim every future: Day {
+    if leads_to(day, future) and future.town == dusk { result == future.purses }
+  }
+
   var purses = copy day.purses
   for debt, owner in day.owners {
-    purses[owner] += could_earn(day.town.debts[debt]) - could_earn(dusk.debts[debt])
+    invariant purses.size == day.purses.size
+    invariant every future: Day, seat: Int {
+      if leads_to(day, future) and future.town == dusk and 0 <= seat < purses.size {
+        purses[seat] == day.purses[seat] + gained(day, future, debt, seat)
+      }
+    }
+
+    earned = could_earn(day.town.debts[debt]) - could_earn(dusk.debts[debt])
+    prove every future: Day, seat: Int {
+      if leads_to(day, future) and future.town == dusk {
+        gained(day, future, debt + 1, seat)
+          == gained(day, future, debt, seat) + (if owner == seat { earned } else { 0 })
+      }
+    } by {
+      one_more_claim(day, future, debt, seat)
+    }
+
+    purses[owner] += earned
   }
 
   purses
+}
+
+// What a seat collects between `day` and `future` from those of the first few claims that it owns.
+spec fn gained(day: Day, future: Day, claims: Int, seat: Int) -> Int {
+  collected(future.journey, day.owners[..claims], seat)
+    - collected(day.journey, day.owners[..claims], seat)
+}
+
+proof fn one_more_claim(day: Day, future: Day, debt: Int, seat: Int) {
+  require leads_to(day, future) and 0 <= debt < day.owners.size
+  claim gained(day, future, debt + 1, seat)
+    == gained(day, future, debt, seat)
+      + (if day.owners[debt] == seat {
+        (day.town.debts[debt].owed - future.town.debts[debt].owed) / note_value * commission
+      } else {
+        0
+      })
+
+  one_more_owner(day.journey, day.owners, debt, seat)
+  one_more_owner(future.journey, day.owners, debt, seat)
+}
+
+proof fn one_more_owner(journey: [Int], owners: [Seat], debt: Int, seat: Int) {
+  require 0 <= debt < owners.size
+  claim collected(journey, owners[..debt + 1], seat)
+    == collected(journey, owners[..debt], seat)
+      + (if owners[debt] == seat { commission * journey.count(paid => paid == debt) } else { 0 })
 }
