@@ -84,8 +84,8 @@ proof fn one_more_claim(day: Day, future: Day, debt: Int, seat: Int) {
         0
       })
 
-  one_more_owner(day.journey, day.owners, debt, seat)
-  one_more_owner(future.journey, day.owners, debt, seat)
+  one_more_owner(day.journey, day.owners, debt, seat)     // what it had collected already
+  one_more_owner(future.journey, day.owners, debt, seat)  // what it has collected in the end
 }
 
 proof fn one_more_owner(journey: [Int], owners: [Seat], debt: Int, seat: Int) {
