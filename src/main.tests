@@ -1,5 +1,9 @@
-// These tests run the real main on a simulated machine.
+// These tests run the real main on a simulated machine. The helpers come first, and then a section
+// for each subject: the command line and the seed, playing a game, refusals, requests, the odds,
+// the coach, auto, brokers, and brokers on the last day.
 import server/scenarios { CommandResult, run_command }
+
+// ---- Helpers ----
 
 fn with_game(scene: fn()) { scenarios.run(main, autostart: false, scene) }
 
@@ -12,6 +16,75 @@ fn ann_and_bo(input: Str) -> CommandResult { run_command("--seed 7 --days 1 Ann 
 
 // Bo outbids Ann for the first lot, and the others go free: Bo opens the even ones.
 const bids = "3\n5\n" + "pass\n".repeat(22)
+
+// These are Ann's answers on the first day of seed 201.
+const answers_201 = "1\npass\n3\n1\n4\n5\n1\npass\npass\n1\n2\npass\ng\ns\n"
+
+fn coached_day() -> CommandResult {
+  input = "15\npass\n7\n9\npass\n10\n11\n6\npass\n5\n1\n7\nb\nodds\nzzz\nb\n"
+  run_command("--coach --seed 5 --days 1", input: input)
+}
+
+// Returns the lines that tell of the towns, the moves, the purses and the winner.
+fn events(game: CommandResult) -> List<Str> {
+  words = ["owes", "bids", "passes.", "Sold", "sends", "spots", "makes", "pays", "Coins:", "wins"]
+  game.stdout.lines().filter(line => line.words().any(word => words.has(word)))
+}
+
+// Returns this player's bid on each lot, with 0 for a pass.
+fn bids_of(name: Str, shown: Str) -> List<Int> {
+  shown.lines().filter_map(line => {
+    if line == "  {name} passes." { return 0 }
+    (try line.strip_prefix("  {name} bids ")).trim_suffix(".").to_int()
+  })
+}
+
+// Returns the first lot's bidding and sale, when Ann bids this amount and Bo passes.
+fn first_lot(args: Str, amount: Int) -> Text {
+  shown = run_command(args, input: "{amount}\npass\nquit\n").stdout
+  lot = shown.cut_text("\n\nLot 2 ").0.cut_text("which ").1 else panic("there's no first lot")
+  lot.lines().filter(line => not line.ends_with("?")).map(line => line.trim()).join(" ")
+}
+
+// Returns each day's ledger at dawn, without the purses.
+fn towns_in(game: CommandResult) -> List<Text> {
+  game.stdout.split_text("=== Day ").list()[1..].map(day => "{day.cut_text(" Coins: ").0}")
+}
+
+// ---- The command line and the seed ----
+
+test "a bad command line is refused" with scenarios {
+  with_game(() => {
+    expect run_command("--seed x Ann Bo").exit_code == 2
+    expect run_command("--days 0").exit_code == 2
+    expect run_command("Ann Ann")
+      == CommandResult { exit_code: 2, stderr: "banknote: two players are called Ann\n" }
+  })
+}
+
+test "a seed gives the same towns whoever plays, and a new one each day" with scenarios {
+  with_game(() => {
+    towns = towns_in(run_command("--seed 7 pip quill"))
+    expect Set.of(towns.map(town => "{town.cut('\n').1 else ""}")).size == 3
+    expect towns_in(run_command("--seed 8 pip quill"))[0] != towns[0]
+
+    // Ann and Bo pass, and try each creditor in turn. No broker draws a random number here.
+    answers = "pass\nb\nd\nf\ng\nm\ns\nt\n".repeat(200)
+    expect towns_in(run_command("--seed 7 Ann Bo", input: answers)) == towns
+    expect towns_in(run_command("--seed 7 Ann", input: answers)) == towns
+  })
+}
+
+test "a game without a seed prints one that plays it again" with scenarios {
+  with_game(() => {
+    game = run_command("--days 1 pip quill")
+    seed = game.stdout.cut_text("(seed ").1?.cut(')').0 else panic("no seed was printed")
+    expect run_command("--seed {seed} --days 1 pip quill") == game
+    expect run_command("--days 1 pip quill") != game
+  })
+}
+
+// ---- Playing a game ----
 
 test "two people play a day" with scenarios {
   with_game(() => {
@@ -44,6 +117,27 @@ test "two people play a day" with scenarios {
   })
 }
 
+test "purses carry over to the next day, when the next seat goes first" with scenarios {
+  with_game(() => {
+    shown = run_command("--seed 7 --days 2 Ann Bo", input: bids + "t\nd\nm\nquit\n").stdout
+    (_, some(second_day)) = shown.cut_text("=== Day 2 of 2 ===") else panic("there's no second day")
+    expect second_day.contains("Coins: Ann 50, Bo 95.\nBo opens the bidding, and will steer first.")
+    expect not shown.contains("wins with")
+  })
+}
+
+test "a game that's left unfinished doesn't end the day" with scenarios {
+  with_game(() => {
+    quit = ann_and_bo(bids + "t\nquit\n")
+    expect quit.exit_code == 0 and quit.stdout.ends_with("with the game unfinished.\n")
+    cut = ann_and_bo(bids + "t\n")
+    expect cut.exit_code == 1 and cut.stderr == "banknote: the input ended before the game did\n"
+    expect not (quit.stdout + cut.stdout).contains("keeps the note")
+  })
+}
+
+// ---- Refusals ----
+
 test "a refused move is explained, and costs no coins and no turn" with scenarios {
   with_game(() => {
     clean = ann_and_bo(bids + "t\nd\nm\n").stdout
@@ -57,6 +151,14 @@ test "a refused move is explained, and costs no coins and no turn" with scenario
   })
 }
 
+test "someone who can't afford to raise isn't asked to" with scenarios {
+  with_game(() => {
+    expect ann_and_bo("50\nquit\n").stdout.contains("  Ann bids 50.\n  Bo passes.\n")
+  })
+}
+
+// ---- Requests ----
+
 test "the ledger and the rules can be asked for at any question" with scenarios {
   with_game(() => {
     shown = ann_and_bo("3\n5\nledger\nhelp\nquit\n").stdout
@@ -65,6 +167,15 @@ test "the ledger and the rules can be asked for at any question" with scenarios 
     expect shown.count("Everyone in town owes somebody") == 2
   })
 }
+
+test "a request can be cut short, but quit has to be typed in full" with scenarios {
+  with_game(() => {
+    expect ann_and_bo("l\no\nh\n?\nquit\n") == ann_and_bo("ledger\nodds\nhelp\nhelp\n QUIT \n")
+    expect ann_and_bo("q\nqui\n3\nquit\n").stdout.contains("  Ann bids 3.\n")
+  })
+}
+
+// ---- The odds ----
 
 test "the odds can be asked for at a bid, and the question is put again" with scenarios {
   with_game(() => {
@@ -177,16 +288,7 @@ test "asking for the odds changes nothing else in a game" with scenarios {
   })
 }
 
-// Returns the lines that tell of the towns, the moves, the purses and the winner.
-fn events(game: CommandResult) -> List<Str> {
-  words = ["owes", "bids", "passes.", "Sold", "sends", "spots", "makes", "pays", "Coins:", "wins"]
-  game.stdout.lines().filter(line => line.words().any(word => words.has(word)))
-}
-
-fn coached_day() -> CommandResult {
-  input = "15\npass\n7\n9\npass\n10\n11\n6\npass\n5\n1\n7\nb\nodds\nzzz\nb\n"
-  run_command("--coach --seed 5 --days 1", input: input)
-}
+// ---- The coach ----
 
 test "the coach gives each lot's figures once" with scenarios {
   with_game(() => {
@@ -295,13 +397,7 @@ test "the coach changes nothing else in a game" with scenarios {
   })
 }
 
-// Returns this player's bid on each lot, with 0 for a pass.
-fn bids_of(name: Str, shown: Str) -> List<Int> {
-  shown.lines().filter_map(line => {
-    if line == "  {name} passes." { return 0 }
-    (try line.strip_prefix("  {name} bids ")).trim_suffix(".").to_int()
-  })
-}
+// ---- Auto ----
 
 test "auto makes the rest of the day's bids, and prints no figures" with scenarios {
   with_game(() => {
@@ -437,28 +533,7 @@ test "a game on auto goes as if the same bids had been typed" with scenarios {
   })
 }
 
-test "a request can be cut short, but quit has to be typed in full" with scenarios {
-  with_game(() => {
-    expect ann_and_bo("l\no\nh\n?\nquit\n") == ann_and_bo("ledger\nodds\nhelp\nhelp\n QUIT \n")
-    expect ann_and_bo("q\nqui\n3\nquit\n").stdout.contains("  Ann bids 3.\n")
-  })
-}
-
-test "a game that's left unfinished doesn't end the day" with scenarios {
-  with_game(() => {
-    quit = ann_and_bo(bids + "t\nquit\n")
-    expect quit.exit_code == 0 and quit.stdout.ends_with("with the game unfinished.\n")
-    cut = ann_and_bo(bids + "t\n")
-    expect cut.exit_code == 1 and cut.stderr == "banknote: the input ended before the game did\n"
-    expect not (quit.stdout + cut.stdout).contains("keeps the note")
-  })
-}
-
-test "someone who can't afford to raise isn't asked to" with scenarios {
-  with_game(() => {
-    expect ann_and_bo("50\nquit\n").stdout.contains("  Ann bids 50.\n  Bo passes.\n")
-  })
-}
+// ---- Brokers ----
 
 test "brokers play a game by themselves, and the same one for the same seed" with scenarios {
   with_game(() => {
@@ -492,13 +567,6 @@ test "a broker that would open above what a lot could earn bids just that" with 
   })
 }
 
-// Returns the first lot's bidding and sale, when Ann bids this amount and Bo passes.
-fn first_lot(args: Str, amount: Int) -> Text {
-  shown = run_command(args, input: "{amount}\npass\nquit\n").stdout
-  lot = shown.cut_text("\n\nLot 2 ").0.cut_text("which ").1 else panic("there's no first lot")
-  lot.lines().filter(line => not line.ends_with("?")).map(line => line.trim()).join(" ")
-}
-
 test "a broker raises as far as what a lot could earn, and no further" with scenarios {
   with_game(() => {
     expect first_lot("Ann Bo Pip --seed 16", 10)
@@ -520,10 +588,11 @@ test "what a lot could earn changes no lower bid, and doesn't limit a person" wi
 
     // Pip has to pass on the first lot, but skipping its guesses there would change its later bids.
     shown = run_command("Ann Pip --seed 7 --days 1", input: "50\n").stdout
-    expect shown.lines().filter_map(line => line.strip_prefix("  Pip bids "))
-      == ["9.", "1.", "1.", "1.", "9.", "1.", "9."]
+    expect bids_of("Pip", shown) == [0, 9, 1, 1, 0, 1, 0, 9, 0, 0, 1, 9]
   })
 }
+
+// ---- Brokers on the last day ----
 
 test "on the last day, a broker takes a sure win, and announces no aim" with scenarios {
   with_game(() => {
@@ -532,9 +601,6 @@ test "on the last day, a broker takes a sure win, and announces no aim" with sce
     expect shown.ends_with("\nSable wins with 93 coins.\n")
   })
 }
-
-// These are Ann's answers on the first day of seed 201.
-const answers_201 = "1\npass\n3\n1\n4\n5\n1\npass\npass\n1\n2\npass\ng\ns\n"
 
 test "a one-day game's only day is its last" with scenarios {
   with_game(() => {
@@ -568,50 +634,5 @@ test "even Pip sees a sure win that's several choices away" with scenarios {
     expect shown.contains("\nPip sends the note to the Baker.\n 16. The Smith pays the Baker")
     expect shown.contains("\nPip makes for a dead end at the Farmer's door.\n 22. The Smith pays")
     expect shown.ends_with("\nPip wins with 100 coins.\n")
-  })
-}
-
-// Returns each day's ledger at dawn, without the purses.
-fn towns_in(game: CommandResult) -> List<Text> {
-  game.stdout.split_text("=== Day ").list()[1..].map(day => "{day.cut_text(" Coins: ").0}")
-}
-
-test "a seed gives the same towns whoever plays, and a new one each day" with scenarios {
-  with_game(() => {
-    towns = towns_in(run_command("--seed 7 pip quill"))
-    expect Set.of(towns.map(town => "{town.cut('\n').1 else ""}")).size == 3
-    expect towns_in(run_command("--seed 8 pip quill"))[0] != towns[0]
-
-    // Ann and Bo pass, and try each creditor in turn. No broker draws a random number here.
-    answers = "pass\nb\nd\nf\ng\nm\ns\nt\n".repeat(200)
-    expect towns_in(run_command("--seed 7 Ann Bo", input: answers)) == towns
-    expect towns_in(run_command("--seed 7 Ann", input: answers)) == towns
-  })
-}
-
-test "a game without a seed prints one that plays it again" with scenarios {
-  with_game(() => {
-    game = run_command("--days 1 pip quill")
-    seed = game.stdout.cut_text("(seed ").1?.cut(')').0 else panic("no seed was printed")
-    expect run_command("--seed {seed} --days 1 pip quill") == game
-    expect run_command("--days 1 pip quill") != game
-  })
-}
-
-test "purses carry over to the next day, when the next seat goes first" with scenarios {
-  with_game(() => {
-    shown = run_command("--seed 7 --days 2 Ann Bo", input: bids + "t\nd\nm\nquit\n").stdout
-    (_, some(second_day)) = shown.cut_text("=== Day 2 of 2 ===") else panic("there's no second day")
-    expect second_day.contains("Coins: Ann 50, Bo 95.\nBo opens the bidding, and will steer first.")
-    expect not shown.contains("wins with")
-  })
-}
-
-test "a bad command line is refused" with scenarios {
-  with_game(() => {
-    expect run_command("--seed x Ann Bo").exit_code == 2
-    expect run_command("--days 0").exit_code == 2
-    expect run_command("Ann Ann")
-      == CommandResult { exit_code: 2, stderr: "banknote: two players are called Ann\n" }
   })
 }
