@@ -56,9 +56,28 @@ fn towns_in(game: CommandResult) -> List<Text> {
 test "a bad command line is refused" with scenarios {
   with_game(() => {
     expect run_command("--seed x Ann Bo").exit_code == 2
-    expect run_command("--days 0").exit_code == 2
-    expect run_command("Ann Ann")
-      == CommandResult { exit_code: 2, stderr: "banknote: two players are called Ann\n" }
+    no_days = run_command("--days 0")
+    expect no_days.exit_code == 2 and no_days.stdout == ""
+    expect no_days.stderr.contains("--days must be at least 1")
+    for name in ["Ann", "ann"] {
+      expect run_command("Ann {name}")
+        == CommandResult { exit_code: 2, stderr: "banknote: two players are called {name}\n" }
+    }
+  })
+}
+
+test "a broker that's named alone is joined by the other two" with scenarios {
+  with_game(() => {
+    game = run_command("pIP --seed 3 --days 1")
+    expect game.exit_code == 0 and game.stdout.contains("Coins: Pip 50, Sable 50, Quill 50.\n")
+    expect game.stdout.ends_with("""
+        Pip         50     50         50       50
+        Sable       50     11         10       49
+        Quill       50     38         40       52
+
+      Quill wins with 52 coins.
+
+      """)
   })
 }
 
@@ -132,6 +151,8 @@ test "a game that's left unfinished doesn't end the day" with scenarios {
     expect quit.exit_code == 0 and quit.stdout.ends_with("with the game unfinished.\n")
     cut = ann_and_bo(bids + "t\n")
     expect cut.exit_code == 1 and cut.stderr == "banknote: the input ended before the game did\n"
+    expect quit.stdout == cut.stdout + "You leave town with the game unfinished.\n"
+    expect cut.stdout.ends_with("  Doctor  £60 (Bo)   then on to Miller (Bo)\n")
     expect not (quit.stdout + cut.stdout).contains("keeps the note")
   })
 }
@@ -151,6 +172,24 @@ test "a refused move is explained, and costs no coins and no turn" with scenario
   })
 }
 
+test "a longer form of an answer is refused or played like the short one" with scenarios {
+  with_game(() => {
+    passes = "p\n".repeat(22)
+    long = ann_and_bo("51\nbid 3\n3\nbid 5\n{passes}baker\npay the tailor\nthe doc\nMILLER\n")
+    expect long == ann_and_bo("51\n3\n3\n5\n{passes}b\nt\nd\nm\n")
+    expect long.exit_code == 0 and long.stdout.ends_with("\nBo wins with 95 coins.\n")
+    expect long.stdout.contains("""
+      You only have 50 coins.
+      Ann, you have 50 coins. Bid 1 or more, or pass?
+        Ann bids 3.
+      Bo, you have 50 coins. Bid 4 or more, or pass?
+      You have to bid more than 3.
+      Bo, you have 50 coins. Bid 4 or more, or pass?
+        Bo bids 5.
+      """)
+  })
+}
+
 test "someone who can't afford to raise isn't asked to" with scenarios {
   with_game(() => {
     expect ann_and_bo("50\nquit\n").stdout.contains("  Ann bids 50.\n  Bo passes.\n")
@@ -165,6 +204,31 @@ test "the ledger and the rules can be asked for at any question" with scenarios 
     expect shown.contains("Miller £60 (Bo)  Smith £80")
     expect shown.contains("The Smith has the note. Coins: Ann 50, Bo 45.")
     expect shown.count("Everyone in town owes somebody") == 2
+  })
+}
+
+test "the ledger shows how things stand, and the same question is put again" with scenarios {
+  with_game(() => {
+    game = ann_and_bo("3\n5\nledger\n?\n" + "pass\n".repeat(22) + "t\nl\nhelp\nd\nm\n")
+    expect game.exit_code == 0 and game.stdout.ends_with("\nBo wins with 95 coins.\n")
+    expect game.stdout.contains("""
+      The Smith has the note. Coins: Ann 50, Bo 45.
+      Bo, you have 45 coins. Bid 1 or more, or pass?
+      Everyone in town owes somebody, and there's one £20 note to pay with.
+      """)
+    expect game.stdout.contains("""
+         Baker   owes  Miller £60 (Bo)   Smith £80 (Bo)    Tailor £80 (Ann)
+         Doctor  owes  Miller £60 (Bo)
+         Farmer  owes  Grocer £60 (Ann)
+         Grocer  owes  Baker £40 (Bo)    Tailor £60 (Ann)
+         Miller  owes  Baker £20 (Bo)
+         Smith   owes  Farmer £20 (Ann)
+      £  Tailor  owes  Baker £60 (Ann)   Doctor £60 (Bo)
+      The Tailor has the note. Coins: Ann 50, Bo 55.
+      Bo, whom should the Tailor pay?
+      """)
+    expect game.stdout.count("Everyone in town owes somebody") == 3
+    expect game.stdout.count("Bo, whom should the Tailor pay?") == 3
   })
 }
 
@@ -474,6 +538,25 @@ test "auto ends with the day" with scenarios {
     (first_day, some(second_day)) = shown.cut_text("=== Day 2") else panic("there's no second day")
     expect bids_of("Ann", first_day) == [0, 0, 0, 0, 0, 0, 7, 7, 14, 4, 4, 0]
     expect bids_of("Ann", second_day) == [0, 0] and second_day.count("Ann, you have 35 coins.") == 3
+  })
+}
+
+test "the odds, the coach and auto all go by each day's own town" with scenarios {
+  with_game(() => {
+    input = "odds\npass\nauto\nb\nb\nodds\npass\nauto\nm\nm\nm\nm\nd\n"
+    game = run_command("Ann Quill --coach --seed 31 --days 2", input: input)
+    expect game.exit_code == 0 and game.stdout.ends_with("\nQuill wins with 185 coins.\n")
+
+    (first_day, some(second_day)) = game.stdout.cut_text("=== Day 2") else panic("there's one day")
+    expect first_day.contains("  It averages 39.6 coins, and its chance of earning is 100%.\n")
+    expect first_day.contains("  Baker → Smith     £80           100%     39.6\n")
+    expect first_day.contains("  Baker → Smith    Quill     1     39.6      40      39\n")
+    expect bids_of("Ann", first_day) == [0, 5, 5, 0, 1, 1, 7, 7, 7, 22, 0, 0]
+
+    expect second_day.contains("  It averages 11.3 coins, and its chance of earning is 100%.\n")
+    expect second_day.contains("  Baker → Doctor    £60           100%     11.3\n")
+    expect second_day.contains("  Baker → Doctor   Quill     4     11.3      10       6\n")
+    expect bids_of("Ann", second_day) == [0, 4, 6, 7, 4, 4, 0, 2, 2, 13, 5, 6]
   })
 }
 
