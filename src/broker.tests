@@ -1,7 +1,6 @@
 import ./deal
+import ./samples { owes }
 import ./town { Debt }
-
-fn owes(debtor: Resident, creditor: Resident) -> Debt { Debt { debtor, creditor, owed: 20 } }
 
 // The Baker can pay the Miller, which ends the day, or send the note round a loop first.
 fn fork(owners: List<Seat>) -> Day {
@@ -109,8 +108,7 @@ test "a broker's moves are legal, and a loop that it names is really there" (
 
 // The note goes from the Baker to the Smith twice, and never gets to the Miller.
 fn shuttle() -> Town {
-  twice = Debt { debtor: :baker, creditor: :smith, owed: 40 }
-  Town([twice, owes(:smith, :baker), owes(:miller, :baker)], :baker)
+  Town([owes(:baker, :smith, 40), owes(:smith, :baker), owes(:miller, :baker)], :baker)
 }
 
 // Returns the broker's answer after these bids, at a table of two.

@@ -1,15 +1,10 @@
 import random
 import ./deal
-import ./town { Debt, NotPayable }
+import ./samples { small_town }
+import ./town { NotPayable }
 
-// The Baker and the Smith owe each other, and the Miller owes nothing. Seat 0 steers first.
 fn small_day() -> Day {
-  debts: List<Debt> = [
-    Debt { debtor: :baker, creditor: :smith, owed: 40 },
-    Debt { debtor: :smith, creditor: :baker, owed: 20 },
-    Debt { debtor: :smith, creditor: :miller, owed: 20 },
-  ]
-  Day(Town(debts, :baker), owners: [1, 2, 0], purses: [5, 5, 5], turn: 0)
+  Day(small_town(), owners: [1, 2, 0], purses: [5, 5, 5], turn: 0)
 }
 
 test "the commission goes to the claim's owner, and not to whoever steers" {

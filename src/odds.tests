@@ -1,21 +1,22 @@
 import random
 import ./deal
+import ./samples { owes }
 import ./town { Debt }
 
 // The Baker has to pay the Smith. Then the note goes to the Miller, or round once more and then to
 // the Miller. It can't reach the Tailor.
-fn small_day() -> Day {
+fn two_journeys() -> Day {
   debts: List<Debt> = [
-    Debt { debtor: :baker, creditor: :smith, owed: 80 },
-    Debt { debtor: :smith, creditor: :baker, owed: 20 },
-    Debt { debtor: :smith, creditor: :miller, owed: 60 },
-    Debt { debtor: :tailor, creditor: :baker, owed: 20 },
+    owes(:baker, :smith, 80),
+    owes(:smith, :baker),
+    owes(:smith, :miller, 60),
+    owes(:tailor, :baker),
   ]
   Day(Town(debts, :baker), owners: [0, 1, 0, 1], purses: [5, 7], turn: 0)
 }
 
 test "each creditor is equally likely, whatever the amounts" {
-  odds = Odds(small_day().town)
+  odds = Odds(two_journeys().town)
   expect List.filled_by(4, debt => odds.average(debt)) == [150, 50, 100, 0]
   expect List.filled_by(4, debt => odds.chance_of_earning(debt))
     == [:percent(100), :percent(50), :percent(100), :percent(0)]
@@ -24,7 +25,7 @@ test "each creditor is equally likely, whatever the amounts" {
 }
 
 test "an average at dusk counts the claims sold so far, and a payment's own commission" {
-  var day = small_day()
+  var day = two_journeys()
   expect Odds(day.town).at_dusk([1], day.purses) == [50, 220]
   day.pay(0)
   expect at_dusk_if_paid(day, 1) == [350, 170] and at_dusk_if_paid(day, 2) == [250, 70]
@@ -104,7 +105,7 @@ test "the odds agree with a list of every journey" (seed: Int, notes: [Notes; 12
 
 test "a holder may owe anyone from one creditor to the whole town" {
   creditors = Resident.all[1..each(2..=Resident.all.size)]
-  odds = Odds(Town(creditors.map(creditor => Debt { debtor: :baker, creditor, owed: 20 }), :baker))
+  odds = Odds(Town(creditors.map(creditor => owes(:baker, creditor)), :baker))
   expect odds.average(0) == [100, 50, 33, 25, 20, 17][creditors.size - 1]
 }
 
@@ -114,9 +115,7 @@ test "the largest debts are no trouble, even when there are many loops" {
   shortcuts: List<(Int, Int)> =
     each([(0, 2), (0, 3), (0, 6), (2, 0), (3, 0)], [(0, 2), (0, 3), (0, 4), (0, 5), (0, 6)])
   ring = List.filled_by(7, at => (Int(at), Int((at + 1) % 7)))
-  debts = (ring + shortcuts).map(((from, to)) => {
-    Debt { debtor: Resident.all[from], creditor: Resident.all[to], owed: 80 }
-  })
+  debts = (ring + shortcuts).map(((from, to)) => owes(Resident.all[from], Resident.all[to], 80))
 
   // The Doctor only gets the note from the Baker, and can always pass it on.
   odds = Odds(Town(debts, :baker))

@@ -1,12 +1,4 @@
-// The Baker and the Smith owe each other, and the Miller owes nothing.
-fn small_town() -> Town {
-  debts: List<Debt> = [
-    Debt { debtor: :baker, creditor: :smith, owed: 40 },
-    Debt { debtor: :smith, creditor: :baker, owed: 20 },
-    Debt { debtor: :smith, creditor: :miller, owed: 20 },
-  ]
-  Town(debts, :baker)
-}
+import ./samples { small_town }
 
 test "a payment takes one note off the debt, and hands the note to the creditor" {
   var town = small_town()
