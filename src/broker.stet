@@ -145,23 +145,13 @@ fn lead(day: Day, seat: Seat) -> Int {
   day.purses.sum(purse => day.purses[seat] - purse)
 }
 
-fn after(day: Day, debt: Int) -> Day {
-  claim leads_to(day, result) and result.journey == day.journey + [debt]
-  claim result.town.holder == day.town.debts[debt].creditor
-  claim result.purses.sum() == day.purses.sum() + commission
-
-  var next = copy day
-  next.pay(debt) catch _ { panic("brokers only try payable debts") }
-  next
-}
-
 // Returns the payment that's best for whoever has the turn, and the day that it should lead to.
 fn best_choice(day: Day, choices: Int) -> (Int, Day) {
   claim day.town.can_pay(result.0)
   claim leads_to(day, result.1) and result.1.journey.get(day.journey.size) == result.0
 
   payable = day.town.payable()
-  futures = payable.map(debt => foresee(after(day, debt), choices - 1))
+  futures = payable.map(debt => foresee(day.after(debt), choices - 1))
   prove every at, future in futures {
     leads_to(day, future) and future.journey.get(day.journey.size) == payable[at]
   }
@@ -175,7 +165,7 @@ fn best_choice(day: Day, choices: Int) -> (Int, Day) {
 fn foresee(take day: Day, choices: Int) -> Day {
   claim leads_to(old day, result)
 
-  while day.forced_payment() is some(debt) { day = after(day, debt) }
+  while day.forced_payment() is some(debt) { day = day.after(debt) }
   if choices == 0 or day.is_over() { day } else { best_choice(day, choices).1 }
 }
 
@@ -194,7 +184,7 @@ fn aim_of(day: Day, future: Day) -> Aim? {
       stops[step] == future.town.debts[route[step - 1]].creditor
     }
 
-    then = after(then, debt)
+    then = then.after(debt)
     stops.push(then.town.holder)
     if then.town.holder == day.town.holder {
       prove then.purses.size == day.purses.size

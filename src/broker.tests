@@ -38,7 +38,7 @@ test "a broker doesn't call it a dead end where the note would only be waiting f
 test "a broker doesn't call a loop profitable if it only breaks even" {
   debts: List<Debt> = [owes(:baker, :miller), owes(:baker, :smith), owes(:smith, :baker)]
   day = Day(Town(debts, :baker), owners: [1, 0, 1], purses: [0, 0], turn: 0)
-  expect aim_of(day, after(after(day, 1), 2)) is none
+  expect aim_of(day, day.after(1).after(2)) is none
 }
 
 test "foresight sees what a rival would do with the note" {

@@ -122,3 +122,14 @@ pub fn Day.pay(edit self, debt: Int) {
   @purses[@owners[debt]] += commission
   if was_choice { @turn = (@turn + 1) % @purses.size }
 }
+
+// Returns the day as it would be if this debt were paid.
+pub fn Day.after(self, debt: Int) -> Day {
+  claim leads_to(self, result) and result.journey == @journey + [debt]
+  claim result.town.holder == @town.debts[debt].creditor
+  claim result.purses.sum() == @purses.sum() + commission
+
+  var next = copy self
+  next.pay(debt) catch _ { panic("the debt is payable") }
+  next
+}

@@ -266,7 +266,6 @@ pub fn Odds.at_dusk(self, owners: [Seat], purses: [Coins]) -> List<Average> {
 
 // The same, if this debt is paid next. It counts that payment's own commission.
 pub fn at_dusk_if_paid(day: Day, debt: Int) -> List<Average> {
-  var next = copy day
-  next.pay(debt) catch _ { panic("the debt is payable") }
+  next = day.after(debt)
   Odds(next.town).at_dusk(next.owners, next.purses)
 }
