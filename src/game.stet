@@ -1,11 +1,12 @@
 // A whole game: several days, each with new debts, and purses that carry over.
 import random
 import ./broker { Broker }
-import ./day { Coins, Seat }
+import ./day { Coins }
 import ./deal
 import ./play
 import ./players { Player, names_of }
 import ./view
+import ./winning { winners }
 
 pub type DayCount = Int where it >= 1
 
@@ -72,23 +73,6 @@ pub fn run(players: [Player], days: DayCount, seed: Int, is_coached: Bool) {
   }
 
   Console.print("\n{view.verdict(winners(purses), purses, names_of(players))}")
-}
-
-fn winners(purses: [Coins]) -> List<Seat> {
-  claim every seat in 0..purses.size {
-    result.has(seat) == every other in purses { other <= purses[seat] }
-  }
-
-  claim every seat in result {
-    seat < purses.size and result.count(other => other == seat) == 1
-  }
-
-  var found = List<Seat>()
-  for seat, purse in purses {
-    if purses.all(other => other <= purse) { found.push(seat) }
-  }
-
-  found
 }
 
 test "the most coins wins, and a tie is shared" {

@@ -2,6 +2,7 @@
 import ./day { Coins, Day, Seat, collected, commission, could_earn, leads_to }
 import ./odds { Odds, can_end_as }
 import ./town { Town, note_value }
+import ./winning { is_winner }
 
 // Says that this debt can be paid next, and that every journey from there ends in a win.
 pub spec fn is_sure(day: Day, debt: Int) -> Bool {
@@ -24,17 +25,15 @@ fn always_wins_after(day: Day, debt: Int) -> Bool {
   Odds(day.town.after(debt)).dusks().all(dusk => wins(day, dusk))
 }
 
-// A shared win counts.
 fn wins(day: Day, dusk: Town) -> Bool {
   // It agrees with the purses of any day that's played on from here to that town.
   claim every future: Day {
     if leads_to(day, future) and future.town == dusk {
-      result == every other in future.purses { other <= future.purses[day.turn] }
+      result == is_winner(future.purses, day.turn)
     }
   }
 
-  purses = purses_at(day, dusk)
-  purses.all(other => other <= purses[day.turn])
+  is_winner(purses_at(day, dusk), day.turn)
 }
 
 // The purses depend on how much of each debt gets paid, and not on the order of the payments.
