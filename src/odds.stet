@@ -1,8 +1,10 @@
-// How the day would end if, at every choice, each of the holder's creditors were equally likely.
+// The averages and chances that a player sees, which come from the weights of the day's endings.
 // The arithmetic is exact, and each figure is rounded once, as it leaves this module.
 import big { Integer }
 import ./day { Coins, Day, Seat, could_earn }
-import ./town { Resident, Town, is_payment }
+import ./endings { Ending, are_endings_of, endings_of }
+import ./reach { can_end_as }
+import ./town { Resident, Town }
 
 // In tenths of a coin.
 pub type Average = Int where it >= 0
@@ -10,150 +12,17 @@ pub type Average = Int where it >= 0
 // A chance that would only round to 0% or 100% is `almost_never` or `almost_always`.
 pub type Chance = percent(Int) | almost_never | almost_always
 
-// The ways that the town could stand after some number of payments. Each is as likely as its share
-// of all the weights. Journeys that pay the same debts in another order meet in one entry, which
-// keeps this to thousands where there are billions of journeys.
-type Spread = Map<Town, Integer>
-
-// A holder has at most six creditors, and this many parts can be shared evenly among any of them.
-const parts = 60
-
-data Ending { town: Town, weight: Integer }
-
-spec fn is_step(before: Town, after: Town) -> Bool {
-  any debt in 0..before.debts.size { is_payment(before, after, debt) }
-}
-
-// It's spec data so that there's no limit on its length.
-spec data Route { stages: List<Town> }
-
-// Says that the town could go through these stages, a payment at a time, from `start` to `end`.
-spec fn is_route(route: Route, start: Town, end: Town) -> Bool {
-  stages = route.stages
-  stages.size > 0
-    and stages[0] == start
-    and stages[stages.size - 1] == end
-    and every at in 1..stages.size { is_step(stages[at - 1], stages[at]) }
-}
-
-spec fn can_reach(start: Town, end: Town) -> Bool {
-  any route: Route { is_route(route, start, end) }
-}
-
-pub spec fn can_end_as(start: Town, dusk: Town) -> Bool {
-  can_reach(start, dusk) and dusk.is_dead_end()
-}
-
-proof fn route_reaches(route: Route, start: Town, end: Town) {
-  require is_route(route, start, end)
-  claim can_reach(start, end)
-}
-
-proof fn step_reaches(start: Town, now: Town, next: Town) {
-  require can_reach(start, now) and is_step(now, next)
-  claim can_reach(start, next)
-
-  prove every route: Route {
-    if is_route(route, start, now) { can_reach(start, next) }
-  } by {
-    route_reaches(Route { stages: route.stages + [next] }, start, next)
-  }
-}
-
-spec fn has_positive_weights(spread: Spread) -> Bool {
-  every _, weight in spread { weight.value() > 0 }
-}
-
 pub type Odds { pub readonly town: Town, endings: List<Ending>, total_weight: Integer }
-  // No way for the day to end is left out, made up, or counts for nothing.
-  claim every dusk: Town {
-    if can_end_as(@town, dusk) {
-      any ending in @endings { ending.town == dusk }
-    }
-  }
-  claim every ending in @endings { can_end_as(@town, ending.town) }
-  claim every ending in @endings { ending.weight.value() > 0 }
+  claim are_endings_of(@endings, @town)
   claim @total_weight.value() == @endings.sum(ending => ending.weight.value())
 
 pub fn Odds.new(town: Town) -> Odds uses nothing {
   claim result.town == town
 
-  var spread = Spread()
-  spread[town] = Integer.from_int(1)
-  spec var payments = 0
-  proof route_reaches(Route { stages: [town] }, town, town)
-  while spread.any((now, _) => not now.is_dead_end()) {
-    invariant payments >= 0 and has_positive_weights(spread)
-    invariant every now, _ in spread { can_reach(town, now) }
-    invariant every route: Route, dusk: Town {
-      if is_route(route, town, dusk) and dusk.is_dead_end() {
-        spread.has(route.stages[min(payments, route.stages.size - 1)])
-      }
-    }
-
-    prove every now: Town, next: Town {
-      if can_reach(town, now) and is_step(now, next) { can_reach(town, next) }
-    } by {
-      step_reaches(town, now, next)
-    }
-
-    spread = one_payment_later(spread)
-    spec payments += 1
-  }
-
-  endings = spread.map((dusk, weight) => Ending { town: dusk, weight })
+  endings = endings_of(town)
   var total_weight = Integer.from_int(0)
   for ending in endings { total_weight = total_weight.add(ending.weight) }
   Odds { town, endings, total_weight }
-}
-
-fn one_payment_later(spread: Spread) -> Spread {
-  proved require has_positive_weights(spread)
-  claim has_positive_weights(result)
-  claim every town: Town, next: Town {
-    if spread.has(town) and (is_step(town, next) or (town.is_dead_end() and next == town)) {
-      result.has(next)
-    }
-  }
-
-  claim every next, _ in result {
-    any town, _ in spread { next == town or is_step(town, next) }
-  }
-
-  var later = Spread()
-  for town, weight in spread {
-    ways = ways_on(town)
-    share = even_share(weight, ways.size)
-    for way in take ways {
-      edit sum = later.get_or_insert(way, Integer.from_int(0))
-      sum = sum.add(share)
-    }
-  }
-
-  later
-}
-
-// A town whose day is over stays as it is, so that its weight keeps in scale with the others.
-fn ways_on(town: Town) -> List<Town> {
-  claim every next: Town {
-    if is_step(town, next) { result.has(next) }
-  }
-
-  claim if town.is_dead_end() {
-    result == [town]
-  } else {
-    every next in result { is_step(town, next) }
-  }
-
-  if town.is_dead_end() { [town] } else { town.payable().map(debt => town.after(debt)) }
-}
-
-// Every weight is first scaled up by `parts`, so that nothing is lost in the division.
-fn even_share(weight: Integer, ways: Int) -> Integer {
-  require ways > 0 and parts % ways == 0
-  claim result.value() * ways == weight.value() * parts
-
-  weight.mul_int(parts / ways)
 }
 
 // Returns `part / whole` in tenths if the scale is 10, or hundredths if it's 100. Halves go up.
@@ -202,13 +71,6 @@ fn Odds.chance_that(self, happens: fn(Town) -> Bool) -> Chance {
   }
 
   chance(part, part.add(rest))
-}
-
-// Returns every way that the town could stand at dusk, however the note is steered.
-pub fn Odds.dusks(self) -> List<Town> {
-  claim every dusk: Town { result.has(dusk) == can_end_as(@town, dusk) }
-
-  @endings.map(ending => ending.town)
 }
 
 // The chance that the claim on this debt earns at least one more commission.

@@ -1,6 +1,7 @@
 // Which payments would make sure of a win for whoever has the turn, if the game ends at dusk.
 import ./day { Coins, Day, Seat, collected, commission, could_earn, leads_to }
-import ./odds { Odds, can_end_as }
+import ./endings { endings_of }
+import ./reach { can_end_as }
 import ./town { Town, note_value }
 import ./winning { is_winner }
 
@@ -22,7 +23,8 @@ pub fn sure_payments(day: Day) -> List<Int> {
 fn always_wins_after(day: Day, debt: Int) -> Bool {
   claim result == is_sure(day, debt)
 
-  Odds(day.town.after(debt)).dusks().all(dusk => wins(day, dusk))
+  // A sure win has to hold in even the least likely ending, so the weights don't matter.
+  endings_of(day.town.after(debt)).all(ending => wins(day, ending.town))
 }
 
 fn wins(day: Day, dusk: Town) -> Bool {
