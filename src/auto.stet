@@ -1,7 +1,7 @@
 // Bids for the people who have handed over the rest of a day's auction.
 import ./auction { Auction, pass }
 import ./day { Coins, Seat }
-import ./odds { Average, Odds }
+import ./odds { Average, Odds, tenths_per_coin }
 import ./town { Town }
 
 // Who is on auto in one day's auction.
@@ -39,11 +39,16 @@ pub fn Auto.bid(self, auction: Auction) -> Coins {
   bid_for(auction, odds.average(auction.lot()))
 }
 
+// Says that this many coins are no more than three quarters of the average.
+spec fn is_within(coins: Int, average: Average) -> Bool {
+  4 * coins * tenths_per_coin <= 3 * average
+}
+
 // Says that this bid or pass is within three quarters of the average, and that no higher bid which
 // the auction would accept is.
 pub spec fn is_highest_within(amount: Coins, auction: Auction, average: Average) -> Bool {
-  4 * 10 * amount <= 3 * average and every higher: Coins {
-    if higher > amount and auction.refusal(higher) is none { 4 * 10 * higher > 3 * average }
+  is_within(amount, average) and every higher: Coins {
+    if higher > amount and auction.refusal(higher) is none { not is_within(higher, average) }
   }
 }
 
@@ -51,7 +56,7 @@ fn bid_for(auction: Auction, average: Average) -> Coins {
   // It's the most whole coins within three quarters of the average, or the whole purse if that's
   // less, so long as it beats the best bid. Otherwise it's a pass.
   claim every most: Int {
-    if 4 * 10 * most <= 3 * average < 4 * 10 * (most + 1) {
+    if is_within(most, average) and not is_within(most + 1, average) {
       offer = min(most, auction.purses[auction.bidder()])
       result == if offer > auction.best.amount { offer } else { pass }
     }
@@ -59,7 +64,7 @@ fn bid_for(auction: Auction, average: Average) -> Coins {
 
   claim is_highest_within(result, auction, average)
 
-  // Three quarters, rounded down. An average is in tenths of a coin.
-  amount = min(average * 3 / 40, auction.purses[auction.bidder()])
+  three_quarters = average * 3 / 4 / tenths_per_coin  // in whole coins, rounded down
+  amount = min(three_quarters, auction.purses[auction.bidder()])
   if amount > auction.best.amount { amount } else { pass }
 }

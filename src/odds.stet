@@ -6,8 +6,9 @@ import ./endings { Ending, are_endings_of, endings_of }
 import ./reach { can_end_as }
 import ./town { Resident, Town }
 
-// In tenths of a coin.
+// An average is a whole number of tenths of a coin.
 pub type Average = Int where it >= 0
+pub const tenths_per_coin = 10
 
 // A chance that would only round to 0% or 100% is `almost_never` or `almost_always`.
 pub type Chance = percent(Int) | almost_never | almost_always
@@ -114,16 +115,16 @@ fn Odds.weighted_earnings(self, debt: Int) -> Integer {
 
 // What the claim on this debt earns from now on.
 pub fn Odds.average(self, debt: Int) -> Average {
-  claim result <= 10 * could_earn(@town.debts[debt])
+  claim result <= tenths_per_coin * could_earn(@town.debts[debt])
 
-  rounded(@weighted_earnings(debt), @total_weight, 10)
+  rounded(@weighted_earnings(debt), @total_weight, tenths_per_coin)
 }
 
 // Returns each purse plus the averages of its owner's claims. `owners` has the lots sold so far.
 pub fn Odds.at_dusk(self, owners: [Seat], purses: [Coins]) -> List<Average> {
   var sums = purses.map(purse => @total_weight.mul_int(purse))
   for debt, owner in owners { sums[owner] = sums[owner].add(@weighted_earnings(debt)) }
-  sums.map(sum => Average(rounded(sum, @total_weight, 10)))
+  sums.map(sum => Average(rounded(sum, @total_weight, tenths_per_coin)))
 }
 
 // The same, if this debt is paid next. It counts that payment's own commission.

@@ -3,7 +3,7 @@ import unicode
 import ./auction { Auction, Bid, Refusal, pass }
 import ./broker { Plan }
 import ./day { Coins, Day, Seat, commission, could_earn }
-import ./odds { Average, Chance, Odds, at_dusk_if_paid }
+import ./odds { Average, Chance, Odds, at_dusk_if_paid, tenths_per_coin }
 import ./review
 import ./town { Debt, Resident, Town, note_value }
 
@@ -103,7 +103,7 @@ pub fn steer_question(day: Day, names: [Text]) -> Text {
   "{names[day.turn]}, whom should the {day.town.holder.title} pay?\n{lines(rows)}"
 }
 
-fn tenths(amount: Average) -> Text { "{amount / 10}.{amount % 10}" }
+fn tenths(amount: Average) -> Text { "{amount / tenths_per_coin}.{amount % tenths_per_coin}" }
 
 fn percent(chance: Chance) -> Text {
   match chance {
