@@ -27,7 +27,7 @@ spec fn is_request(line: Str) -> Bool {
 
 // Asks until the player types something other than a request for information, and returns that.
 // The odds are only worked out if they're asked for.
-fn ask(question: Str, ledger: Str, forecast: fn() -> Text) -> Text {
+fn ask(question: Str, overview: Str, odds: fn() -> Text) -> Text {
   claim if succeeds {
     last io.read_stdin_line returned some(typed) and result == answer.tidy(typed)
   }
@@ -52,19 +52,15 @@ fn ask(question: Str, ledger: Str, forecast: fn() -> Text) -> Text {
     line = answer.tidy(typed)
     if line == "quit" { fail Stop.quit }
     if answer.abbreviates(line, "ledger") {
-      Console.print(ledger)
+      Console.print(overview)
     } else if answer.abbreviates(line, "odds") {
-      Console.print(forecast())
+      Console.print(odds())
     } else if answer.abbreviates(line, "help") or line == "?" {
       Console.print(view.help())
     } else {
       return line
     }
   }
-}
-
-fn overview(town: Town, owners: [Seat], purses: [Coins], names: [Text]) -> Text {
-  "{view.ledger(town, owners, names)} {view.purses(purses, names)}."
 }
 
 fn ask_for_bid(auction: Auction, town: Town, names: [Text]) -> Reply {
@@ -88,13 +84,13 @@ fn ask_for_bid(auction: Auction, town: Town, names: [Text]) -> Reply {
 
   question = view.bid_question(auction, names[auction.bidder()])
   loop {
-    line = ask(question, overview(town, auction.owners, auction.purses, names), () => {
-      view.forecast(Odds(town), auction.owners, auction.purses, names)
+    line = ask(question, view.overview(town, auction.owners, auction.purses, names), () => {
+      view.odds_table(Odds(town), auction.owners, auction.purses, names)
     })
 
     if line == "auto" { return :auto }
     amount = answer.bid(line) else {
-      Console.print("Type a number of coins that you can afford, or \"pass\".")
+      Console.print(view.not_a_bid)
       continue
     }
 
@@ -124,15 +120,15 @@ fn ask_for_payment(day: Day, names: [Text], is_coached: Bool) -> Int {
 
   town = day.town
   var question = view.steer_question(day, names)
-  if is_coached { question += "\n{view.forecast_by_creditor(day, names)}" }
+  if is_coached { question += "\n{view.odds_by_creditor(day, names)}" }
   loop {
-    line = ask(question, overview(town, day.owners, day.purses, names), () => {
-      view.forecast(Odds(town), day.owners, day.purses, names)
-        + "\n{view.forecast_by_creditor(day, names)}"
+    line = ask(question, view.overview(town, day.owners, day.purses, names), () => {
+      view.odds_table(Odds(town), day.owners, day.purses, names)
+        + "\n{view.odds_by_creditor(day, names)}"
     })
 
     creditor = answer.resident(line) else {
-      Console.print("Type a creditor's name, or its first letter.")
+      Console.print(view.not_a_resident)
       continue
     }
 
@@ -140,7 +136,7 @@ fn ask_for_payment(day: Day, names: [Text], is_coached: Bool) -> Int {
       if town.debts[debt].creditor == creditor { return debt }
     }
 
-    Console.print("The {town.holder.title} owes the {creditor.title} nothing.")
+    Console.print(view.not_owed(town, creditor))
   }
 }
 
@@ -255,7 +251,7 @@ fn sell_claims(
     invariant follows_requests(auto, town, players)
 
     Console.print("\n{view.lot(town, auction.lot())}")
-    if coaching is some(odds) { Console.print(view.lot_forecast(odds, auction.lot())) }
+    if coaching is some(odds) { Console.print(view.lot_odds(odds, auction.lot())) }
     loop {
       invariant follows_requests(auto, town, players)
 
@@ -374,14 +370,14 @@ pub fn one_day(
   claim fails == ask failed _
 
   names = names_of(players)
-  Console.print(overview(town, [], purses, names))
-  Console.print("{names[first]} opens the bidding, and will steer first.")
+  Console.print(view.overview(town, [], purses, names))
+  Console.print(view.opener(names[first]))
   coaching: Odds? = if is_coached { Odds(town) } else { none }
   auction = sell_claims(town, purses, first, players, coaching, edit rng)
 
   var day = Day(town, auction.owners, auction.purses, first)
-  Console.print("\nThe claims are sold, and the note sets out.")
-  Console.print("{overview(town, day.owners, day.purses, names)}\n")
+  Console.print("\n{view.setting_out}")
+  Console.print("{view.overview(town, day.owners, day.purses, names)}\n")
   pass_the_note(edit day, players, is_coached, is_last_day)
 
   Console.print("\n{view.dusk(day)}\n\n{view.accounts(purses, auction, day, names)}")

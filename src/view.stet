@@ -34,7 +34,7 @@ fn lines(rows: [List<Text>], alignments: [unicode.Align] = []) -> Text {
 }
 
 // Shows the unpaid debts, with a row for each debtor, and the owners of the claims sold so far.
-pub fn ledger(town: Town, owners: [Seat], names: [Text]) -> Text {
+fn ledger(town: Town, owners: [Seat], names: [Text]) -> Text {
   var rows = List<List<Text>>()
   for resident in Resident.all {
     var unpaid = List<Text>()
@@ -53,9 +53,16 @@ pub fn ledger(town: Town, owners: [Seat], names: [Text]) -> Text {
   "{lines(rows)}\nThe {town.holder.title} has the note."
 }
 
-pub fn purses(amounts: [Coins], names: [Text]) -> Text {
+fn purses(amounts: [Coins], names: [Text]) -> Text {
   "Coins: " + List.filled_by(names.size, seat => "{names[seat]} {amounts[seat]}").join(", ")
 }
+
+// Shows how things stand. It's what a player gets by typing "ledger".
+pub fn overview(town: Town, owners: [Seat], amounts: [Coins], names: [Text]) -> Text {
+  "{ledger(town, owners, names)} {purses(amounts, names)}."
+}
+
+pub fn opener(name: Str) -> Text { "{name} opens the bidding, and will steer first." }
 
 pub fn lot(town: Town, number: Int) -> Text {
   debt = town.debts[number]
@@ -67,6 +74,8 @@ pub fn bid_question(auction: Auction, name: Str) -> Text {
   purse = auction.purses[auction.bidder()]
   "{name}, you have {coins(purse)}. Bid {auction.best.amount + 1} or more, or pass?"
 }
+
+pub const not_a_bid = "Type a number of coins that you can afford, or \"pass\"."
 
 pub fn refusal(reason: Refusal) -> Text {
   match reason {
@@ -86,6 +95,8 @@ pub fn sale(won: Bid, names: [Text]) -> Text {
   "  Sold to {names[won.seat]} for {coins(won.amount)}."
 }
 
+pub const setting_out = "The claims are sold, and the note sets out."
+
 // Lists the holder's creditors, and where the note could go from each.
 pub fn steer_question(day: Day, names: [Text]) -> Text {
   var rows = List<List<Text>>()
@@ -101,6 +112,12 @@ pub fn steer_question(day: Day, names: [Text]) -> Text {
   }
 
   "{names[day.turn]}, whom should the {day.town.holder.title} pay?\n{lines(rows)}"
+}
+
+pub const not_a_resident = "Type a creditor's name, or its first letter."
+
+pub fn not_owed(town: Town, resident: Resident) -> Text {
+  "The {town.holder.title} owes the {resident.title} nothing."
 }
 
 fn tenths(amount: Average) -> Text { "{amount / tenths_per_coin}.{amount % tenths_per_coin}" }
@@ -120,7 +137,7 @@ fn averages(amounts: [Average], names: [Text]) -> Text {
 }
 
 // Shows the odds of each unpaid debt, with the owners of the claims sold so far.
-pub fn forecast(odds: Odds, owners: [Seat], amounts: [Coins], names: [Text]) -> Text {
+pub fn odds_table(odds: Odds, owners: [Seat], amounts: [Coins], names: [Text]) -> Text {
   var rows: List<List<Text>> = [["", "claim", "owed", "owner", "chance", "average"]]
   for at, debt in odds.town.debts {
     if debt.owed == 0 { continue }
@@ -143,13 +160,13 @@ pub fn forecast(odds: Odds, owners: [Seat], amounts: [Coins], names: [Text]) -> 
     """
 }
 
-pub fn lot_forecast(odds: Odds, number: Int) -> Text {
+pub fn lot_odds(odds: Odds, number: Int) -> Text {
   "  It averages {tenths(odds.average(number))} coins, and its chance of earning is"
     + " {percent(odds.chance_of_earning(number))}."
 }
 
 // Has a line for each of the holder's creditors.
-pub fn forecast_by_creditor(day: Day, names: [Text]) -> Text {
+pub fn odds_by_creditor(day: Day, names: [Text]) -> Text {
   day.town.payable()
     .map(debt => {
       "Average at dusk if the {day.town.debts[debt].creditor.title} is paid:"
