@@ -2,7 +2,7 @@
 import random
 import ./auction { Auction, pass }
 import ./day { Coins, Day, Seat, collected, commission, could_earn, leads_to }
-import ./sure { is_sure, sure_payments }
+import ./sure { is_first_sure, is_sure, misses_sure_win, sure_instead_of }
 import ./town { Resident, Town }
 
 // `foresight` is how many choices a broker looks ahead, counting everyone's. `nerve` is the
@@ -24,6 +24,9 @@ pub type Aim =
   | dead_end(Resident)
 
 pub data Plan { debt: Int, aim: Aim? }
+
+// A payment, and the day that a broker expects it to lead to.
+data Choice { debt: Int, future: Day }
 
 // Says that whoever has the turn would collect more than an even share of this route's commissions.
 spec fn is_profitable(route: [Int], day: Day) -> Bool {
@@ -56,36 +59,38 @@ pub fn Broker.steer(self, day: Day, is_last_day: Bool) -> Plan {
     if is_last_day and is_sure(day, debt) { is_sure(day, result.debt) }
   }
 
-  // It only gives up its usual choice for that, and then quietly takes the first that's sure.
-  spec usual = best_choice(day, @foresight)
-  spec has_to_change = is_last_day
-    and not is_sure(day, usual.0)
-    and any debt: Int { is_sure(day, debt) }
-  claim if has_to_change {
-    result.aim is none and every earlier in 0..result.debt { not is_sure(day, earlier) }
-  }
+  // It only gives up its usual plan for that, and then quietly takes the first that's sure.
+  claim last Broker.usual_plan(self, day) returned usual
+    and if is_last_day and misses_sure_win(day, usual.debt) {
+      is_first_sure(day, result.debt) and result.aim is none
+    } else {
+      result == usual
+    }
 
-  claim if not has_to_change {
-    result.debt == usual.0 and last aim_of(day, usual.1) returned aim and result.aim == aim
-  }
-
-  // What a broker announces is true of a way that the day could go, starting with its own payment.
-  claim (is_last_day and result.aim is none) or any aim_of(_, future) returned aim {
-    aim == result.aim
-      and leads_to(day, future)
-      and future.journey.get(day.journey.size) == result.debt
-      and is_true_of(aim, day, future)
-  }
-
-  (debt, future) = best_choice(day, @foresight)
+  usual = @usual_plan(day)
+  if not is_last_day { return usual }
 
   // The best lead that a broker foresees needn't be a win, so a sure win comes before it.
-  if is_last_day {
-    sure = sure_payments(day)
-    if sure.first() is some(first) and not sure.has(debt) { return Plan { debt: first, aim: none } }
-  }
+  debt = sure_instead_of(day, usual.debt) else return usual
+  Plan { debt, aim: none }
+}
 
-  Plan { debt, aim: aim_of(day, future) }
+// Steers for the best lead that the broker foresees, and names any loop or dead end on the way.
+fn Broker.usual_plan(self, day: Day) -> Plan {
+  claim day.town.can_pay(result.debt)
+
+  spec best = best_choice(day, @foresight)
+  claim result.debt == best.debt
+    and last aim_of(day, best.future) returned aim
+    and result.aim == aim
+
+  // What a broker announces is true of a way that the day could go, starting with its own payment.
+  claim leads_to(day, best.future)
+    and best.future.journey.get(day.journey.size) == result.debt
+    and is_true_of(result.aim, day, best.future)
+
+  choice = best_choice(day, @foresight)
+  Plan { debt: choice.debt, aim: aim_of(day, choice.future) }
 }
 
 // Bids or passes for the auction's next bidder. The `first` seat will steer first.
@@ -145,10 +150,10 @@ fn lead(day: Day, seat: Seat) -> Int {
   day.purses.sum(purse => day.purses[seat] - purse)
 }
 
-// Returns the payment that's best for whoever has the turn, and the day that it should lead to.
-fn best_choice(day: Day, choices: Int) -> (Int, Day) {
-  claim day.town.can_pay(result.0)
-  claim leads_to(day, result.1) and result.1.journey.get(day.journey.size) == result.0
+// Returns the choice that's best for whoever has the turn, looking this many choices ahead.
+fn best_choice(day: Day, choices: Int) -> Choice {
+  claim day.town.can_pay(result.debt)
+  claim leads_to(day, result.future) and result.future.journey.get(day.journey.size) == result.debt
 
   payable = day.town.payable()
   futures = payable.map(debt => foresee(day.after(debt), choices - 1))
@@ -157,7 +162,7 @@ fn best_choice(day: Day, choices: Int) -> (Int, Day) {
   }
 
   best = futures.find_max_by(future => lead(future, day.turn)) else panic("the day isn't over")
-  (payable[best], futures[best])
+  Choice { debt: payable[best], future: futures[best] }
 }
 
 // Returns the day after this many more choices, if everyone steers for their own lead. Forced
@@ -166,7 +171,7 @@ fn foresee(take day: Day, choices: Int) -> Day {
   claim leads_to(old day, result)
 
   while day.forced_payment() is some(debt) { day = day.after(debt) }
-  if choices == 0 or day.is_over() { day } else { best_choice(day, choices).1 }
+  if choices == 0 or day.is_over() { day } else { best_choice(day, choices).future }
 }
 
 fn aim_of(day: Day, future: Day) -> Aim? {

@@ -12,8 +12,25 @@ pub spec fn is_sure(day: Day, debt: Int) -> Bool {
   }
 }
 
+pub spec fn is_first_sure(day: Day, debt: Int) -> Bool {
+  is_sure(day, debt) and every earlier in 0..debt { not is_sure(day, earlier) }
+}
+
+pub spec fn misses_sure_win(day: Day, chosen: Int) -> Bool {
+  not is_sure(day, chosen) and any debt: Int { is_sure(day, debt) }
+}
+
+// Returns the first sure debt, unless the chosen one is sure already.
+pub fn sure_instead_of(day: Day, chosen: Int) -> Int? {
+  claim (result is not none) == misses_sure_win(day, chosen)
+  claim if result is some(debt) { is_first_sure(day, debt) }
+
+  sure = sure_payments(day)
+  if sure.has(chosen) { none } else { sure.first() }
+}
+
 // Returns the sure debts, in the ledger's order.
-pub fn sure_payments(day: Day) -> List<Int> {
+fn sure_payments(day: Day) -> List<Int> {
   claim every debt: Int { result.has(debt) == is_sure(day, debt) }
   claim every at in 1..result.size { result[at - 1] < result[at] }
 
