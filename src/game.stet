@@ -5,6 +5,7 @@ import ./day { Coins }
 import ./deal
 import ./play
 import ./players { Player, names_of }
+import ./questions
 import ./view
 import ./winning { winners }
 
@@ -50,7 +51,7 @@ pub fn run(players: [Player], days: DayCount, seed: Int, is_coached: Bool) {
   claim succeeds == view.verdict called
 
   // The game is only cut short by a question that gets no answer.
-  claim fails == play.ask failed _
+  claim fails == questions.ask failed _
 
   Console.print("ONE BANKNOTE IN TOWN (seed {seed})\n{view.help()}")
 

@@ -1,8 +1,8 @@
 import cli
 import io
 import ./game
-import ./play
 import ./players
+import ./questions
 
 // One Banknote in Town: buy claims on the town's debts, and steer its only banknote through them.
 data Options {
@@ -26,11 +26,11 @@ fn main() -> u8 {
   seed = options.seed else Random.below(1_000_000)
   game.run(seated, options.days, seed, options.coach) catch e {
     return match e {
-      play.Stop(:quit) => {
+      questions.Stop(:quit) => {
         Console.print("You leave town with the game unfinished.")
         0
       }
-      play.Stop(:input_ended) => io.report(1, "banknote: the input ended before the game did")
+      questions.Stop(:input_ended) => io.report(1, "banknote: the input ended before the game did")
       io.Error(reason) => io.report(1, "banknote: {reason}")
     }
   }

@@ -1,0 +1,140 @@
+// Runs the morning's auction at the terminal, with each bid from a person, a broker or auto.
+import random
+import ./auction { Auction, Start, pass }
+import ./auto { Auto, is_highest_within }
+import ./broker { Broker }
+import ./day { Coins, Seat, could_earn }
+import ./odds { Odds }
+import ./players { Player, names_of }
+import ./questions { ask_for_bid }
+import ./town { Town }
+import ./view
+
+spec fn has_asked_for_auto(seat: Seat) -> Bool {
+  any ask_for_bid(auction, _, _) returned :auto { auction.bidder() == seat }
+}
+
+fn next_bid(
+  auction: Auction,
+  town: Town,
+  first: Seat,
+  players: [Player],
+  edit auto: Auto,
+  edit rng: random.Rng,
+) -> Coins {
+  claim if succeeds { auction.refusal(result) is none }
+
+  // The bid is the bidder's own. A person is asked, unless they're on auto or can't afford to
+  // raise.
+  claim if succeeds {
+    match players[auction.bidder()].broker {
+      some(broker) =>
+        questions.ask never called and last Broker.bid(broker, auction, town, first) returned result
+      none if (old auto).seats.has(auction.bidder()) =>
+        questions.ask never called and last Auto.bid(auto, auction) returned result
+      none if auction.purses[auction.bidder()] > auction.best.amount => {
+        last ask_for_bid(auction) returned reply and match reply {
+          :bid(amount) => result == amount
+          :auto => last Auto.bid(auto, auction) returned result
+        }
+      }
+      none => questions.ask never called and result == pass
+    }
+  }
+
+  // Nobody goes on auto but by asking for it, and nobody comes off it.
+  claim auto.town == old auto.town
+  claim every seat: Seat {
+    auto.seats.has(seat) == ((old auto).seats.has(seat) or has_asked_for_auto(seat))
+  }
+
+  claim ask_for_bid.calls.size <= 1
+  claim fails == questions.ask failed _
+
+  seat = auction.bidder()
+  if players[seat].broker is some(broker) { return broker.bid(auction, town, first, edit rng) }
+  if auto.seats.has(seat) { return auto.bid(auction) }
+
+  // There's no point in asking someone who can't afford to raise.
+  if auction.purses[seat] <= auction.best.amount { return pass }
+  if ask_for_bid(auction, town, names_of(players)) is :bid(amount) { return amount }
+
+  Console.print(view.on_auto(players[seat].name))
+  auto.take_over(seat)
+  auto.bid(auction)
+}
+
+// Says that auto has this town, and just the people who have asked for it.
+spec fn follows_requests(auto: Auto, town: Town, players: [Player]) -> Bool {
+  auto.town == town and every seat: Seat {
+    auto.seats.has(seat) == has_asked_for_auto(seat)
+      and if auto.seats.has(seat) { seat < players.size and players[seat].broker is none }
+  }
+}
+
+pub fn sell_claims(
+  town: Town,
+  purses: [Coins],
+  first: Seat,
+  players: [Player],
+  coaching: Odds?,
+  edit rng: random.Rng,
+) -> Auction {
+  // The auction starts with the purses at dawn, and sells every claim.
+  claim if succeeds {
+    result.start == Start { purses, opener: first } and result.owners.size == town.debts.size
+  }
+
+  // Each bid that a player settles on is made once, as it is, and is accepted.
+  claim before Auction.bid(auction, amount) {
+    last next_bid(auction, town, first, players) returned amount
+      and next_bid.calls.size == Auction.bid.calls.size + 1
+  }
+
+  claim if succeeds { next_bid.calls.size == Auction.bid.calls.size }
+  claim Auction.bid never failed
+  claim fails == questions.ask failed _
+
+  // No bid that's made in a broker's name is more than the claim could earn.
+  claim before Auction.bid(auction, amount) {
+    if players[auction.bidder()].broker is not none {
+      amount <= could_earn(town.debts[auction.lot()])
+    }
+  }
+
+  // Auto only bids for someone who has asked for it in this auction, and they aren't asked again.
+  claim before Auto.bid(_, auction) { has_asked_for_auto(auction.bidder()) }
+  claim before ask_for_bid(auction, _, _) { not has_asked_for_auto(auction.bidder()) }
+
+  // From then on, no bid in their name is more than three quarters of the lot's average. Nor do
+  // they pass, or bid less, when they could have made a higher bid within that.
+  claim before Auction.bid(auction, amount) {
+    if has_asked_for_auto(auction.bidder()) {
+      last Odds.average(used, auction.lot()) returned average
+        and used.town == town
+        and is_highest_within(amount, auction, average)
+    }
+  }
+
+  var auction = Auction(purses, first), auto = Auto(town)
+  while auction.lot() < town.debts.size {
+    invariant follows_requests(auto, town, players)
+
+    Console.print("\n{view.lot(town, auction.lot())}")
+    if coaching is some(odds) { Console.print(view.lot_odds(odds, auction.lot())) }
+    loop {
+      invariant follows_requests(auto, town, players)
+
+      name = players[auction.bidder()].name
+      amount = next_bid(auction, town, first, players, edit auto, edit rng)
+      sale = auction.bid(amount) catch _ { panic("the bid was checked") }
+      Console.print(view.bid(name, amount))
+      if sale is some(won) {
+        Console.print(view.sale(won, names_of(players)))
+        break
+      }
+    }
+  }
+
+  auction
+}
