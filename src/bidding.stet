@@ -7,6 +7,7 @@ import ./day { Coins, Seat, could_earn }
 import ./odds { Odds }
 import ./players { Player, names_of }
 import ./questions { ask_for_bid }
+import ./setup { Setup }
 import ./town { Town }
 import ./view
 
@@ -17,8 +18,7 @@ spec fn has_asked_for_auto(seat: Seat) -> Bool {
 fn next_bid(
   auction: Auction,
   town: Town,
-  first: Seat,
-  players: [Player],
+  setup: Setup,
   edit auto: Auto,
   edit rng: random.Rng,
 ) -> Coins {
@@ -27,9 +27,9 @@ fn next_bid(
   // The bid is the bidder's own. A person is asked, unless they're on auto or can't afford to
   // raise.
   claim if succeeds {
-    match players[auction.bidder()].broker {
-      some(broker) =>
-        questions.ask never called and last Broker.bid(broker, auction, town, first) returned result
+    match setup.players[auction.bidder()].broker {
+      some(broker) => questions.ask never called
+        and last Broker.bid(broker, auction, town, setup.first) returned result
       none if (old auto).seats.has(auction.bidder()) =>
         questions.ask never called and last Auto.bid(auto, auction) returned result
       none if auction.purses[auction.bidder()] > auction.best.amount => {
@@ -52,14 +52,17 @@ fn next_bid(
   claim fails == questions.ask failed _
 
   seat = auction.bidder()
-  if players[seat].broker is some(broker) { return broker.bid(auction, town, first, edit rng) }
+  if setup.players[seat].broker is some(broker) {
+    return broker.bid(auction, town, setup.first, edit rng)
+  }
+
   if auto.seats.has(seat) { return auto.bid(auction) }
 
   // There's no point in asking someone who can't afford to raise.
   if auction.purses[seat] <= auction.best.amount { return pass }
-  if ask_for_bid(auction, town, names_of(players)) is :bid(amount) { return amount }
+  if ask_for_bid(auction, town, names_of(setup.players)) is :bid(amount) { return amount }
 
-  Console.print(view.on_auto(players[seat].name))
+  Console.print(view.on_auto(setup.players[seat].name))
   auto.take_over(seat)
   auto.bid(auction)
 }
@@ -75,19 +78,18 @@ spec fn follows_requests(auto: Auto, town: Town, players: [Player]) -> Bool {
 pub fn sell_claims(
   town: Town,
   purses: [Coins],
-  first: Seat,
-  players: [Player],
+  setup: Setup,
   coaching: Odds?,
   edit rng: random.Rng,
 ) -> Auction {
   // The auction starts with the purses at dawn, and sells every claim.
   claim if succeeds {
-    result.start == Start { purses, opener: first } and result.owners.size == town.debts.size
+    result.start == Start { purses, opener: setup.first } and result.owners.size == town.debts.size
   }
 
   // Each bid that a player settles on is made once, as it is, and is accepted.
   claim before Auction.bid(auction, amount) {
-    last next_bid(auction, town, first, players) returned amount
+    last next_bid(auction, town, setup) returned amount
       and next_bid.calls.size == Auction.bid.calls.size + 1
   }
 
@@ -97,7 +99,7 @@ pub fn sell_claims(
 
   // No bid that's made in a broker's name is more than the claim could earn.
   claim before Auction.bid(auction, amount) {
-    if players[auction.bidder()].broker is not none {
+    if setup.players[auction.bidder()].broker is not none {
       amount <= could_earn(town.debts[auction.lot()])
     }
   }
@@ -116,21 +118,21 @@ pub fn sell_claims(
     }
   }
 
-  var auction = Auction(purses, first), auto = Auto(town)
+  var auction = Auction(purses, setup.first), auto = Auto(town)
   while auction.lot() < town.debts.size {
-    invariant follows_requests(auto, town, players)
+    invariant follows_requests(auto, town, setup.players)
 
     Console.print("\n{view.lot(town, auction.lot())}")
     if coaching is some(odds) { Console.print(view.lot_odds(odds, auction.lot())) }
     loop {
-      invariant follows_requests(auto, town, players)
+      invariant follows_requests(auto, town, setup.players)
 
-      name = players[auction.bidder()].name
-      amount = next_bid(auction, town, first, players, edit auto, edit rng)
+      name = setup.players[auction.bidder()].name
+      amount = next_bid(auction, town, setup, edit auto, edit rng)
       sale = auction.bid(amount) catch _ { panic("the bid was checked") }
       Console.print(view.bid(name, amount))
       if sale is some(won) {
-        Console.print(view.sale(won, names_of(players)))
+        Console.print(view.sale(won, names_of(setup.players)))
         break
       }
     }

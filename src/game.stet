@@ -6,6 +6,7 @@ import ./deal
 import ./play
 import ./players { Player, names_of }
 import ./questions
+import ./setup { Setup }
 import ./view
 import ./winning { winners }
 
@@ -16,12 +17,12 @@ const starting_purse: Coins = 50
 pub fn run(players: [Player], days: DayCount, seed: Int, is_coached: Bool) {
   // Each day is played in a newly dealt town, with the purses that the day before ended with, and
   // with the next seat going first. Only the last is played as the last.
-  claim before play.one_day(town, purses, first, seated, _, is_last, _) {
+  claim before play.one_day(town, purses, setup, _) {
     last deal.town_at_dawn returned town
       and deal.town_at_dawn.calls.size == play.one_day.calls.size + 1
-      and seated == players
-      and first == play.one_day.calls.size % players.size
-      and is_last == (play.one_day.calls.size + 1 == days)
+      and setup.players == players
+      and setup.first == play.one_day.calls.size % players.size
+      and setup.is_last_day == (play.one_day.calls.size + 1 == days)
       and if play.one_day called {
         last play.one_day returned purses
       } else {
@@ -69,8 +70,8 @@ pub fn run(players: [Player], days: DayCount, seed: Int, is_coached: Bool) {
     Console.print("\n=== Day {number + 1} of {days} ===")
     town = deal.town_at_dawn(edit towns)
     first = number % players.size
-    is_last_day = number == days - 1
-    purses = play.one_day(town, purses, first, players, is_coached, is_last_day, edit guesses)
+    setup = Setup { players, first, is_coached, is_last_day: number == days - 1 }
+    purses = play.one_day(town, purses, setup, edit guesses)
   }
 
   Console.print("\n{view.verdict(winners(purses), purses, names_of(players))}")

@@ -2,33 +2,24 @@
 import random
 import ./auction { spent }
 import ./bidding { sell_claims }
-import ./day { Coins, Day, Seat, collected }
+import ./day { Coins, Day, collected }
 import ./odds { Odds }
-import ./players { Player, names_of }
+import ./players { names_of }
 import ./questions
+import ./setup { Setup }
 import ./steering { pass_the_note }
 import ./town { Town }
 import ./view
 
-// Plays from dawn to dusk, and returns the purses. The `first` seat opens the bidding and steers
-// first.
-pub fn one_day(
-  town: Town,
-  purses: [Coins],
-  first: Seat,
-  players: [Player],
-  is_coached: Bool,
-  is_last_day: Bool,
-  edit rng: random.Rng,
-) -> List<Coins> {
+// Plays from dawn to dusk, and returns the purses.
+pub fn one_day(town: Town, purses: [Coins], setup: Setup, edit rng: random.Rng) -> List<Coins> {
   // The note sets out with the owners and purses that the auction ended with, and with everyone in
   // the seat that they bid from.
-  claim before pass_the_note(day, seated, _, is_last) {
-    last sell_claims(town, purses, first, players) returned auction
-      and seated == players
-      and is_last == is_last_day
+  claim before pass_the_note(day, given) {
+    last sell_claims(town, purses, setup) returned auction
+      and given == setup
       and day.town == town
-      and day.turn == first
+      and day.turn == setup.first
       and day.journey.is_empty()
       and day.owners == auction.owners
       and day.purses == auction.purses
@@ -39,7 +30,7 @@ pub fn one_day(
   claim if succeeds {
     result.size == purses.size
       and last sell_claims returned auction
-      and any pass_the_note(day, _, _, _) returned _ {
+      and any pass_the_note(day, _) returned _ {
         day.is_over() and day.outset.town == town and every seat, purse in result {
           purse
             == purses[seat]
@@ -57,16 +48,16 @@ pub fn one_day(
   claim sell_claims.calls.size <= 1 and pass_the_note.calls.size <= 1
   claim fails == questions.ask failed _
 
-  names = names_of(players)
+  names = names_of(setup.players)
   Console.print(view.overview(town, [], purses, names))
-  Console.print(view.opener(names[first]))
-  coaching: Odds? = if is_coached { Odds(town) } else { none }
-  auction = sell_claims(town, purses, first, players, coaching, edit rng)
+  Console.print(view.opener(names[setup.first]))
+  coaching: Odds? = if setup.is_coached { Odds(town) } else { none }
+  auction = sell_claims(town, purses, setup, coaching, edit rng)
 
-  var day = Day(town, auction.owners, auction.purses, first)
+  var day = Day(town, auction.owners, auction.purses, setup.first)
   Console.print("\n{view.setting_out}")
   Console.print("{view.overview(town, day.owners, day.purses, names)}\n")
-  pass_the_note(edit day, players, is_coached, is_last_day)
+  pass_the_note(edit day, setup)
 
   Console.print("\n{view.dusk(day)}\n\n{view.accounts(purses, auction, day, names)}")
   if coaching is some(odds) {

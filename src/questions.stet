@@ -5,6 +5,8 @@ import ./answer
 import ./auction { Auction }
 import ./day { Coins, Day }
 import ./odds { Odds }
+import ./players { names_of }
+import ./setup { Setup }
 import ./town { Town }
 import ./view
 
@@ -95,7 +97,7 @@ pub fn ask_for_bid(auction: Auction, town: Town, names: [Text]) -> Reply {
   }
 }
 
-pub fn ask_for_payment(day: Day, names: [Text], is_coached: Bool) -> Int {
+pub fn ask_for_payment(day: Day, setup: Setup) -> Int {
   claim if succeeds { day.town.can_pay(result) }
 
   // The note goes to the creditor who was named, and only a name that isn't allowed is asked for
@@ -115,8 +117,9 @@ pub fn ask_for_payment(day: Day, names: [Text], is_coached: Bool) -> Int {
   claim fails == ask failed _
 
   town = day.town
+  names = names_of(setup.players)
   var question = view.steer_question(day, names)
-  if is_coached { question += "\n{view.odds_by_creditor(day, names)}" }
+  if setup.is_coached { question += "\n{view.odds_by_creditor(day, names)}" }
   loop {
     line = ask(question, view.overview(town, day.owners, day.purses, names), () => {
       view.odds_table(Odds(town), day.owners, day.purses, names)

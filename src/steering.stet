@@ -1,13 +1,14 @@
 // Passes the note at the terminal until dusk, with each choice from a person or a broker.
 import ./broker { Broker }
 import ./day { Day }
-import ./players { Player, names_of }
+import ./players { names_of }
 import ./questions { ask_for_payment }
+import ./setup { Setup }
 import ./town { options }
 import ./view
 
-fn next_payment(day: Day, players: [Player], is_coached: Bool, is_last_day: Bool) -> Int {
-  require not day.is_over() and players.size == day.purses.size
+fn next_payment(day: Day, setup: Setup) -> Int {
+  require not day.is_over() and setup.players.size == day.purses.size
   claim if succeeds { day.town.can_pay(result) }
 
   // A forced payment is made without asking. A choice is made by the player who has the turn.
@@ -16,9 +17,9 @@ fn next_payment(day: Day, players: [Player], is_coached: Bool, is_last_day: Bool
   }
 
   claim if succeeds and options(day.town) > 1 {
-    match players[day.turn].broker {
+    match setup.players[day.turn].broker {
       some(broker) => questions.ask never called
-        and last Broker.steer(broker, day, is_last_day) returned plan
+        and last Broker.steer(broker, day, setup.is_last_day) returned plan
         and plan.debt == result
       none => last ask_for_payment(day) returned result
     }
@@ -28,9 +29,9 @@ fn next_payment(day: Day, players: [Player], is_coached: Bool, is_last_day: Bool
   claim fails == questions.ask failed _
 
   if day.forced_payment() is some(debt) { return debt }
-  player = players[day.turn]
-  broker = player.broker else return ask_for_payment(day, names_of(players), is_coached)
-  plan = broker.steer(day, is_last_day)
+  player = setup.players[day.turn]
+  broker = player.broker else return ask_for_payment(day, setup)
+  plan = broker.steer(day, setup.is_last_day)
   Console.print(view.plan(plan, day.town, player.name))
   plan.debt
 }
@@ -42,22 +43,20 @@ spec fn is_up_to_date(now: Day, start: Day) -> Bool {
     and now.journey == start.journey + next_payment.calls.filter_map(call => call.result)
 }
 
-pub fn pass_the_note(edit day: Day, players: [Player], is_coached: Bool, is_last_day: Bool) {
+pub fn pass_the_note(edit day: Day, setup: Setup) {
   // Unless a player leaves, the day goes on for as long as the holder has someone to pay.
   claim if succeeds { day.is_over() }
   claim fails == questions.ask failed _
   claim day.outset == old day.outset and day.owners == old day.owners
 
   // The journey is made of the payments that were settled on, each in the day as it then stood.
-  claim before next_payment(now, seated, _, is_last) {
-    seated == players and is_last == is_last_day and is_up_to_date(now, old day)
-  }
+  claim before next_payment(now, given) { given == setup and is_up_to_date(now, old day) }
 
   claim if succeeds { is_up_to_date(day, old day) }
 
   while not day.is_over() {
-    debt = next_payment(day, players, is_coached, is_last_day)
+    debt = next_payment(day, setup)
     day.pay(debt) catch _ { panic("the payment was checked") }
-    Console.print(view.payment(day, debt, names_of(players)))
+    Console.print(view.payment(day, debt, names_of(setup.players)))
   }
 }
