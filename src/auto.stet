@@ -1,41 +1,18 @@
-// Bids for the people who have handed over the rest of a day's auction.
+// Works out the bids for someone who has handed over the rest of a day's auction.
 import ./auction { Auction, pass }
-import ./day { Coins, Seat }
+import ./day { Coins }
 import ./odds { Average, Odds, tenths_per_coin }
-import ./town { Town }
 
-// Who is on auto in one day's auction.
-pub type Auto {
-  pub readonly town: Town,
-  pub readonly seats: Set<Seat> = Set(),
-  odds: Odds? = none,  // worked out once, and only if somebody goes on auto
-}
-  claim if @odds is some(odds) { odds.town == @town } else { @seats.is_empty() }
-
-pub fn Auto.new(town: Town) -> Auto { Auto { town } }
-
-pub fn Auto.take_over(edit self, seat: Seat) {
-  claim @town == old @town
-  claim every other: Seat {
-    @seats.has(other) == (other == seat or (old @seats).has(other))
-  }
-
-  if @odds is none { @odds = Odds(@town) }
-  @seats.add(seat)
-}
-
-// Bids or passes for the auction's next bidder.
-pub fn Auto.bid(self, auction: Auction) -> Coins {
-  proved require @seats.has(auction.bidder())
+// Bids or passes for the auction's next bidder, given the odds at dawn.
+pub fn bid(auction: Auction, odds: Odds) -> Coins {
   claim auction.refusal(result) is none
 
-  // The bid goes by this lot's average in this town, which is the figure that the coach prints.
+  // The bid goes by this lot's average, which is the figure that the coach prints.
   claim last Odds.average(used, auction.lot()) returned average
-    and used.town == @town
+    and used.town == odds.town
     and result == bid_for(auction, average)
     and is_highest_within(result, auction, average)
 
-  odds = @odds else panic("somebody is on auto")
   bid_for(auction, odds.average(auction.lot()))
 }
 

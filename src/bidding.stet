@@ -1,14 +1,14 @@
 // Runs the morning's auction at the terminal, with each bid from a person, a broker or auto.
 import random
 import ./auction { Auction, Start, pass }
-import ./auto { Auto, is_highest_within }
+import ./auto { is_highest_within }
 import ./broker { Broker }
+import ./dawn { Dawn }
 import ./day { Coins, Seat, could_earn }
 import ./odds { Odds }
 import ./players { Player, names_of }
 import ./questions { ask_for_bid }
 import ./setup { Setup }
-import ./town { Town }
 import ./view
 
 spec fn has_asked_for_auto(seat: Seat) -> Bool {
@@ -17,9 +17,9 @@ spec fn has_asked_for_auto(seat: Seat) -> Bool {
 
 fn next_bid(
   auction: Auction,
-  town: Town,
   setup: Setup,
-  edit auto: Auto,
+  edit dawn: Dawn,
+  edit on_auto: Set<Seat>,
   edit rng: random.Rng,
 ) -> Coins {
   claim if succeeds { auction.refusal(result) is none }
@@ -29,13 +29,13 @@ fn next_bid(
   claim if succeeds {
     match setup.players[auction.bidder()].broker {
       some(broker) => questions.ask never called
-        and last Broker.bid(broker, auction, town, setup.first) returned result
-      none if (old auto).seats.has(auction.bidder()) =>
-        questions.ask never called and last Auto.bid(auto, auction) returned result
+        and last Broker.bid(broker, auction, dawn.town, setup.first) returned result
+      none if (old on_auto).has(auction.bidder()) =>
+        questions.ask never called and last auto.bid(auction) returned result
       none if auction.purses[auction.bidder()] > auction.best.amount => {
         last ask_for_bid(auction) returned reply and match reply {
           :bid(amount) => result == amount
-          :auto => last Auto.bid(auto, auction) returned result
+          :auto => last auto.bid(auction) returned result
         }
       }
       none => questions.ask never called and result == pass
@@ -43,45 +43,47 @@ fn next_bid(
   }
 
   // Nobody goes on auto but by asking for it, and nobody comes off it.
-  claim auto.town == old auto.town
   claim every seat: Seat {
-    auto.seats.has(seat) == ((old auto).seats.has(seat) or has_asked_for_auto(seat))
+    on_auto.has(seat) == ((old on_auto).has(seat) or has_asked_for_auto(seat))
   }
 
+  claim dawn.town == old dawn.town
   claim ask_for_bid.calls.size <= 1
   claim fails == questions.ask failed _
 
   seat = auction.bidder()
   if setup.players[seat].broker is some(broker) {
-    return broker.bid(auction, town, setup.first, edit rng)
+    return broker.bid(auction, dawn.town, setup.first, edit rng)
   }
 
-  if auto.seats.has(seat) { return auto.bid(auction) }
+  if on_auto.has(seat) { return auto.bid(auction, dawn.odds()) }
 
   // There's no point in asking someone who can't afford to raise.
   if auction.purses[seat] <= auction.best.amount { return pass }
-  if ask_for_bid(auction, town, names_of(setup.players)) is :bid(amount) { return amount }
+  if ask_for_bid(auction, setup, edit dawn) is :bid(amount) { return amount }
 
   Console.print(view.on_auto(setup.players[seat].name))
-  auto.take_over(seat)
-  auto.bid(auction)
+  on_auto.add(seat)
+  auto.bid(auction, dawn.odds())
 }
 
-// Says that auto has this town, and just the people who have asked for it.
-spec fn follows_requests(auto: Auto, town: Town, players: [Player]) -> Bool {
-  auto.town == town and every seat: Seat {
-    auto.seats.has(seat) == has_asked_for_auto(seat)
-      and if auto.seats.has(seat) { seat < players.size and players[seat].broker is none }
+// Says that just the people who have asked for auto are on it.
+spec fn follows_requests(on_auto: Set<Seat>, players: [Player]) -> Bool {
+  every seat: Seat {
+    on_auto.has(seat) == has_asked_for_auto(seat)
+      and if on_auto.has(seat) { seat < players.size and players[seat].broker is none }
   }
 }
 
 pub fn sell_claims(
-  town: Town,
   purses: [Coins],
   setup: Setup,
-  coaching: Odds?,
+  edit dawn: Dawn,
   edit rng: random.Rng,
 ) -> Auction {
+  spec town = old dawn.town
+  claim dawn.town == town
+
   // The auction starts with the purses at dawn, and sells every claim.
   claim if succeeds {
     result.start == Start { purses, opener: setup.first } and result.owners.size == town.debts.size
@@ -89,7 +91,8 @@ pub fn sell_claims(
 
   // Each bid that a player settles on is made once, as it is, and is accepted.
   claim before Auction.bid(auction, amount) {
-    last next_bid(auction, town, setup) returned amount
+    last next_bid(auction, setup, given) returned amount
+      and given.town == town
       and next_bid.calls.size == Auction.bid.calls.size + 1
   }
 
@@ -105,7 +108,7 @@ pub fn sell_claims(
   }
 
   // Auto only bids for someone who has asked for it in this auction, and they aren't asked again.
-  claim before Auto.bid(_, auction) { has_asked_for_auto(auction.bidder()) }
+  claim before auto.bid(auction, _) { has_asked_for_auto(auction.bidder()) }
   claim before ask_for_bid(auction, _, _) { not has_asked_for_auto(auction.bidder()) }
 
   // From then on, no bid in their name is more than three quarters of the lot's average. Nor do
@@ -118,17 +121,17 @@ pub fn sell_claims(
     }
   }
 
-  var auction = Auction(purses, setup.first), auto = Auto(town)
-  while auction.lot() < town.debts.size {
-    invariant follows_requests(auto, town, setup.players)
+  var auction = Auction(purses, setup.first), on_auto = Set<Seat>()
+  while auction.lot() < dawn.town.debts.size {
+    invariant dawn.town == town and follows_requests(on_auto, setup.players)
 
-    Console.print("\n{view.lot(town, auction.lot())}")
-    if coaching is some(odds) { Console.print(view.lot_odds(odds, auction.lot())) }
+    Console.print("\n{view.lot(dawn.town, auction.lot())}")
+    if setup.is_coached { Console.print(view.lot_odds(dawn.odds(), auction.lot())) }
     loop {
-      invariant follows_requests(auto, town, setup.players)
+      invariant dawn.town == town and follows_requests(on_auto, setup.players)
 
       name = setup.players[auction.bidder()].name
-      amount = next_bid(auction, town, setup, edit auto, edit rng)
+      amount = next_bid(auction, setup, edit dawn, edit on_auto, edit rng)
       sale = auction.bid(amount) catch _ { panic("the bid was checked") }
       Console.print(view.bid(name, amount))
       if sale is some(won) {

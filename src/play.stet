@@ -2,8 +2,8 @@
 import random
 import ./auction { spent }
 import ./bidding { sell_claims }
+import ./dawn { Dawn }
 import ./day { Coins, Day, collected }
-import ./odds { Odds }
 import ./players { names_of }
 import ./questions
 import ./setup { Setup }
@@ -16,7 +16,8 @@ pub fn one_day(town: Town, purses: [Coins], setup: Setup, edit rng: random.Rng) 
   // The note sets out with the owners and purses that the auction ended with, and with everyone in
   // the seat that they bid from.
   claim before pass_the_note(day, given) {
-    last sell_claims(town, purses, setup) returned auction
+    last sell_claims(purses, setup, morning) returned auction
+      and morning.town == town
       and given == setup
       and day.town == town
       and day.turn == setup.first
@@ -51,8 +52,8 @@ pub fn one_day(town: Town, purses: [Coins], setup: Setup, edit rng: random.Rng) 
   names = names_of(setup.players)
   Console.print(view.overview(town, [], purses, names))
   Console.print(view.opener(names[setup.first]))
-  coaching: Odds? = if setup.is_coached { Odds(town) } else { none }
-  auction = sell_claims(town, purses, setup, coaching, edit rng)
+  var dawn = Dawn(town)
+  auction = sell_claims(purses, setup, edit dawn, edit rng)
 
   var day = Day(town, auction.owners, auction.purses, setup.first)
   Console.print("\n{view.setting_out}")
@@ -60,8 +61,8 @@ pub fn one_day(town: Town, purses: [Coins], setup: Setup, edit rng: random.Rng) 
   pass_the_note(edit day, setup)
 
   Console.print("\n{view.dusk(day)}\n\n{view.accounts(purses, auction, day, names)}")
-  if coaching is some(odds) {
-    Console.print("\n{view.claims_review(odds, auction, day, names)}")
+  if setup.is_coached {
+    Console.print("\n{view.claims_review(dawn.odds(), auction, day, names)}")
   }
 
   day.purses

@@ -3,11 +3,11 @@ import io
 import system
 import ./answer
 import ./auction { Auction }
+import ./dawn { Dawn }
 import ./day { Coins, Day }
 import ./odds { Odds }
 import ./players { names_of }
 import ./setup { Setup }
-import ./town { Town }
 import ./view
 
 // Why a game stopped before its end.
@@ -61,7 +61,7 @@ fn ask(question: Str, overview: Str, odds: fn() -> Text) -> Text {
   }
 }
 
-pub fn ask_for_bid(auction: Auction, town: Town, names: [Text]) -> Reply {
+pub fn ask_for_bid(auction: Auction, setup: Setup, edit dawn: Dawn) -> Reply {
   claim if succeeds and result is :bid(amount) { auction.refusal(amount) is none }
 
   // The reply is the one that was typed, and only an answer that isn't allowed is asked for again.
@@ -79,11 +79,13 @@ pub fn ask_for_bid(auction: Auction, town: Town, names: [Text]) -> Reply {
   }
 
   claim fails == ask failed _
+  claim dawn.town == old dawn.town
 
+  names = names_of(setup.players)
   question = view.bid_question(auction, names[auction.bidder()])
   loop {
-    line = ask(question, view.overview(town, auction.owners, auction.purses, names), () => {
-      view.odds_table(Odds(town), auction.owners, auction.purses, names)
+    line = ask(question, view.overview(dawn.town, auction.owners, auction.purses, names), () => {
+      view.odds_table(dawn.odds(), auction.owners, auction.purses, names)
     })
 
     if line == "auto" { return :auto }
