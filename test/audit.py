@@ -9,6 +9,7 @@ import random
 import re
 import subprocess
 from collections import Counter
+from dataclasses import KW_ONLY, dataclass, replace
 from fractions import Fraction
 from functools import cache
 from itertools import product
@@ -23,6 +24,41 @@ BROKERS_CHOICE = r"^(\w+) (?:sends the|spots a|makes for) .*\n.* pays the (\w+)"
 JUNK = [b"", b"help", b"ledger", b"-1", b"9" * 30, b"\xff\xfe", b"x" * 5000, b"q", b"qui", b"3 4"]
 
 auto_outcomes, changed_choices = Counter(), Counter()
+
+
+@dataclass(frozen=True)
+class Game:
+    """A game to play, and how its people behave."""
+
+    names: list
+    _: KW_ONLY
+    days: int
+    seed: int
+    is_coached: bool = False
+    is_curious: bool = False  # people ask for the odds before each answer, and then give the same answer
+    tries_auto: bool = False
+
+
+def converse(game, respond):
+    """Returns what the game printed, with a line such as "> 7" for the move behind each answer.
+
+    `respond` gets the lines since the last answer, which end in a question. It returns a move, and
+    the bytes to type for it.
+    """
+    flags = ["--seed", str(game.seed), "--days", str(game.days)] + ["--coach"] * game.is_coached
+    command = [os.environ["PROGRAM"], *flags, *game.names]
+    lines, heard = [], []
+    with subprocess.Popen(command, stdin=subprocess.PIPE, stdout=subprocess.PIPE) as program:
+        for raw in program.stdout:
+            heard.append(raw.decode().rstrip("\n"))
+            if heard[-1].endswith(("or pass?", " pay?")):
+                move, typed = respond(heard)
+                lines += [*heard, f"> {move}"]
+                heard = []
+                program.stdin.write(typed + b"\n")
+                program.stdin.flush()
+    assert program.returncode == 0, command
+    return "\n".join(lines + heard)
 
 
 def answer(question, dice, tries_auto):
@@ -43,30 +79,17 @@ def answer(question, dice, tries_auto):
     return move, dice.choice([typed, typed.upper(), f"  {typed}\t", f"{typed}\r"]).encode()
 
 
-def command_for(names, days, seed, flags=()):
-    return [os.environ["PROGRAM"], "--seed", str(seed), "--days", str(days), *flags, *names]
+def play(game):
+    """Plays with random answers, which are the same for the same seed."""
+    dice, move = random.Random(game.seed), None
 
+    def respond(heard):
+        nonlocal move
+        wants_odds = game.is_curious and move != "odds"
+        move, typed = ("odds", b"odds") if wants_odds else answer(heard[-1], dice, game.tries_auto)
+        return move, typed
 
-def play(names, days, seed, flags, is_curious, tries_auto):
-    """Returns what the game printed, with a line such as "> 7" for the move behind each answer.
-
-    People who are curious ask for the odds before each answer, and then give the same answer.
-    """
-    dice = random.Random(seed)
-    command = command_for(names, days, seed, flags)
-    lines, move = [], None
-    with subprocess.Popen(command, stdin=subprocess.PIPE, stdout=subprocess.PIPE) as game:
-        for raw in game.stdout:
-            line = raw.decode().rstrip("\n")
-            lines.append(line)
-            if line.endswith(("or pass?", " pay?")):
-                wants_odds = is_curious and move != "odds"
-                move, typed = ("odds", b"odds") if wants_odds else answer(line, dice, tries_auto)
-                lines.append(f"> {move}")
-                game.stdin.write(typed + b"\n")
-                game.stdin.flush()
-    assert game.returncode == 0, command
-    return "\n".join(lines)
+    return converse(game, respond)
 
 
 def creditors_of(resident, owed):
@@ -358,18 +381,18 @@ def audit_game(text, names, days, is_coached):
     return were_sure
 
 
-def check(names, days, seed, flags=(), is_curious=False, tries_auto=False):
-    print(names, days, seed, flags, is_curious, tries_auto)
-    text = play(names, days, seed, flags, is_curious, tries_auto)
-    audit_game(text, names, days, "--coach" in flags)
+def check(game):
+    print(game)
+    text = play(game)
+    audit_game(text, game.names, game.days, game.is_coached)
     return text
 
 
-def check_every_way(names, days, seed, tries_auto=False):
+def check_every_way(game):
     """Neither the odds nor the coach changes anything else that the game prints."""
-    plain = check(names, days, seed, tries_auto=tries_auto)
-    for flags, is_curious in [([], True), (["--coach"], False), (["--coach"], True)]:
-        assert without_figures(check(names, days, seed, flags, is_curious, tries_auto)) == plain
+    plain = check(game)
+    for is_coached, is_curious in [(False, True), (True, False), (True, True)]:
+        assert without_figures(check(replace(game, is_coached=is_coached, is_curious=is_curious))) == plain
     return plain
 
 
@@ -378,30 +401,28 @@ def events(text):
     return re.findall(r"^(?:Lot .*|.* (?:bids \d+|passes)\.|.* collects \d+\.|  \w+(?: +\d+){4})$", text, re.M)
 
 
-def check_auto(names, days, seed):
+def check_auto(game):
     """A game with people on auto goes just as it does when they type the same bids."""
-    text = check_every_way(names, days, seed, tries_auto=True)
-    expected, seen = events(text), []
-    with subprocess.Popen(command_for(names, days, seed), stdin=subprocess.PIPE, stdout=subprocess.PIPE) as game:
-        for raw in game.stdout:
-            line = raw.decode().rstrip("\n")
-            seen += events(line)
-            assert seen == expected[: len(seen)], line
-            if line.endswith(("or pass?", " pay?")):
-                move = re.search(r"(?:bids|pays the) (\w+)", expected[len(seen)])
-                game.stdin.write(f"{move[1] if move else 'pass'}\n".encode())
-                game.stdin.flush()
-    assert game.returncode == 0 and seen == expected
+    expected, seen = events(check_every_way(replace(game, tries_auto=True))), []
+
+    def repeat_move(heard):
+        seen.extend(events("\n".join(heard)))
+        assert seen == expected[: len(seen)], heard
+        made = re.search(r"(?:bids|pays the) (\w+)", expected[len(seen)])
+        move = made[1] if made else "pass"
+        return move, move.encode()
+
+    assert events(converse(game, repeat_move)) == expected
 
 
-def check_last_day(names, days, seed):
+def check_last_day(game):
     """A game goes just like one that's a day longer, until a broker has to change its choice to be
     sure of winning. It then pays the first sure creditor, and announces nothing more.
     """
-    print(names, days, seed, "against a longer game")
-    text, longer = (play(names, length, seed, (), False, False) for length in (days, days + 1))
-    were_sure = audit_game(text, names, days, is_coached=False)
-    shown, usual = (re.split(r"=== Day .*", game)[1 : days + 1] for game in (text, longer))
+    print(game, "against a longer game")
+    text, longer = play(game), play(replace(game, days=game.days + 1))
+    were_sure = audit_game(text, game.names, game.days, is_coached=False)
+    shown, usual = (re.split(r"=== Day .*", printed)[1 : game.days + 1] for printed in (text, longer))
     assert shown[:-1] == usual[:-1]
     for sure, choice in zip(were_sure, re.finditer(BROKERS_CHOICE, usual[-1], re.M)):
         broker, creditor = choice.groups()
@@ -413,22 +434,20 @@ def check_last_day(names, days, seed):
 
 
 for seed in range(5):
-    check_every_way(["Ann", "Bo"], 3, seed)
-    check_every_way(["Ann", "Pip", "Quill"], 3, seed)
-    check_every_way(["Sable", "Ann", "Bo", "Quill", "Pip"], 2, seed)
-    check_auto(["Ann", "Bo"], 3, seed)
-    check_auto(["Ann", "Pip", "Quill"], 3, seed)
-    check_auto(["Sable", "Ann", "Bo", "Quill", "Pip"], 2, seed)
+    for names, days in [(["Ann", "Bo"], 3), (["Ann", "Pip", "Quill"], 3), (["Sable", "Ann", "Bo", "Quill", "Pip"], 2)]:
+        check_every_way(Game(names, days=days, seed=seed))
+        check_auto(Game(names, days=days, seed=seed))
 
 for seed in range(100):
-    check_last_day(["Pip", "Quill", "Sable"], 1, seed)
-    check_last_day(["Ann", "Pip", "Quill"], 1 + seed % 3, seed)
+    check_last_day(Game(["Pip", "Quill", "Sable"], days=1, seed=seed))
+    check_last_day(Game(["Ann", "Pip", "Quill"], days=1 + seed % 3, seed=seed))
 assert set(changed_choices) == set(BROKERS), changed_choices
 
 # A long game, and a table with more players than claims.
-check(["Pip", "Quill"], 200, -(2**63))
-check_every_way(["Sable"] + [f"Guest{number}" for number in range(40)], 1, 2**63 - 1)
-check_auto(["Sable"] + [f"Guest{number}" for number in range(40)], 1, 2**63 - 1)
+check(Game(["Pip", "Quill"], days=200, seed=-(2**63)))
+crowded = Game(["Sable"] + [f"Guest{number}" for number in range(40)], days=1, seed=2**63 - 1)
+check_every_way(crowded)
+check_auto(crowded)
 assert set(auto_outcomes) == set(product(["bid", "pass"], ["short", "enough"])), auto_outcomes
 
 # Input that can't be read, since it's a folder, cuts the game short.
