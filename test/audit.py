@@ -96,21 +96,50 @@ def creditors_of(resident, owed):
     return [to for (debtor, to), pounds in owed.items() if debtor == resident and pounds > 0]
 
 
+@dataclass(frozen=True)
+class Books:
+    """How things stand at one moment, by the audit's own reckoning. A debt is a (debtor, creditor) pair."""
+
+    owed: dict  # the pounds left on each debt, in the ledger's order
+    owners: dict  # who has bought each debt's claim, so far
+    holder: str
+    purses: dict  # each player's coins, in the order of the seats
+
+    def __hash__(self):
+        return hash((self.holder, *self.owed.values(), *self.purses.values()))
+
+    def creditors(self):
+        return creditors_of(self.holder, self.owed)
+
+    def figures(self):
+        return prospects(tuple(self.owed.items()), self.holder)
+
+    def after_sale(self, debt, buyer, price):
+        purses = {**self.purses, buyer: self.purses[buyer] - price}
+        return Books(self.owed, {**self.owners, debt: buyer}, self.holder, purses)
+
+    def after_paying(self, creditor):
+        debt = self.holder, creditor
+        owner = self.owners[debt]
+        purses = {**self.purses, owner: self.purses[owner] + COMMISSION}
+        return Books({**self.owed, debt: self.owed[debt] - NOTE}, self.owners, creditor, purses)
+
+
 def coins(amount):
     return "1 coin" if amount == 1 else f"{amount} coins"
 
 
-def audit_ledgers(text, owed, owners, holder, purses):
+def audit_ledgers(text, books):
     """Every ledger in the text agrees with the books. Returns how many there were."""
-    rows = []
+    owed, owners, rows = books.owed, books.owners, []
     for debtor in RESIDENTS:
         unpaid = [
             f"{to} £{owed[debtor, to]}" + (f" ({owners[debtor, to]})" if (debtor, to) in owners else "")
             for to in creditors_of(debtor, owed)
         ]
-        rows += ["£" * (debtor == holder), debtor, "owes" if unpaid else "is clear", *unpaid]
-    wealth = ", ".join(f"{name} {amount}" for name, amount in purses.items())
-    expected = f"{' '.join(rows)} The {holder} has the note. Coins: {wealth}."
+        rows += ["£" * (debtor == books.holder), debtor, "owes" if unpaid else "is clear", *unpaid]
+    wealth = ", ".join(f"{name} {amount}" for name, amount in books.purses.items())
+    expected = f"{' '.join(rows)} The {books.holder} has the note. Coins: {wealth}."
     ledgers = re.findall(r"^£? +Baker +(?:owes|is clear).*?Coins: [^\n]*", text, re.M | re.S)
     assert all(ledger.split() == expected.split() for ledger in ledgers), text
     return len(ledgers)
@@ -139,44 +168,42 @@ def percent(chance):
     return shown if chance in (0, 1) else {"0%": "<1%", "100%": ">99%"}.get(shown, shown)
 
 
-def at_dusk(owed, owners, holder, purses):
-    figures, totals = prospects(tuple(owed.items()), holder), dict(purses)
-    for debt, owner in owners.items():
+def at_dusk(books):
+    figures, totals = books.figures(), dict(books.purses)
+    for debt, owner in books.owners.items():
         totals[owner] += figures["average", debt]
     return ", ".join(f"{name} {tenths(total)}" for name, total in totals.items())
 
 
-def audit_odds(text, owed, owners, holder, purses):
+def audit_odds(text, books):
     """Each request for the odds is answered, and every figure agrees with the books."""
     tables = re.findall(r"at random:\n(.*?Average at dusk: [^\n]*)", text, re.S)
     assert len(tables) == text.count("> odds"), text
     for table in tables:
-        figures = prospects(tuple(owed.items()), holder)
+        figures = books.figures()
         expected = ["claim owed owner chance average"]
-        for debt in filter(owed.get, owed):
-            expected += [" → ".join(debt), f"£{owed[debt]}", owners.get(debt, "")]
+        for debt in filter(books.owed.get, books.owed):
+            expected += [" → ".join(debt), f"£{books.owed[debt]}", books.owners.get(debt, "")]
             expected += [percent(figures["chance", debt]), tenths(figures["average", debt])]
         keepers = [f"{who} {percent(figures['keeps', who])}" for who in RESIDENTS if figures["keeps", who]]
         expected.append(f"Who keeps the note: {', '.join(keepers)}.")
-        expected.append(f"Average at dusk: {at_dusk(owed, owners, holder, purses)}.")
+        expected.append(f"Average at dusk: {at_dusk(books)}.")
         assert table.split() == " ".join(expected).split(), text
 
     for to, shown in re.findall(r"^Average at dusk if the (\w+) is paid: (.*)\.$", text, re.M):
-        debt, owner = (holder, to), owners[holder, to]
-        richer = {**purses, owner: purses[owner] + COMMISSION}
-        assert shown == at_dusk({**owed, debt: owed[debt] - NOTE}, owners, to, richer), text
+        assert shown == at_dusk(books.after_paying(to)), text
 
 
-def audit_coach(text, at_dawn, owners, journey):
+def audit_coach(text, noon, journey):
     """Each lot has its figures, and the review agrees with the sales and the journey."""
-    figures = prospects(tuple(at_dawn.items()), journey[0])
+    figures = noon.figures()
     expected = ["claim owner cost average earned profit"]
-    for lot, debt in zip(text.split("\nLot ")[1:], at_dawn):
+    for lot, debt in zip(text.split("\nLot ")[1:], noon.owed):
         average, chance = tenths(figures["average", debt]), percent(figures["chance", debt])
         assert lot.splitlines()[1] == f"  It averages {average} coins, and its chance of earning is {chance}."
         cost = int(re.search(r"Sold to \w+ for (\d+)|goes free", lot)[1] or 0)
         earned = COMMISSION * list(zip(journey, journey[1:])).count(debt)
-        expected.append(f"{' → '.join(debt)} {owners[debt]} {cost} {average} {earned} {earned - cost}")
+        expected.append(f"{' → '.join(debt)} {noon.owners[debt]} {cost} {average} {earned} {earned - cost}")
     assert re.search(REVIEW, text)[1].split() == " ".join(expected).split(), text
 
 
@@ -187,54 +214,49 @@ def without_figures(text):
     return re.sub(REVIEW, "", text)
 
 
-def audit_options(talk, owed, owners, holder):
+def audit_options(talk, books):
     """Each question lists the holder's creditors, and where the note could go from each."""
     expected = []
-    for to in creditors_of(holder, owed):
-        onward = " or ".join(f"{then} ({owners[to, then]})" for then in creditors_of(to, owed))
+    for to in books.creditors():
+        onward = " or ".join(f"{then} ({books.owners[to, then]})" for then in creditors_of(to, books.owed))
         outlook = f"then on to {onward}" if onward else "a dead end"
-        expected.append((to, str(owed[holder, to]), owners[holder, to], outlook))
+        expected.append((to, str(books.owed[books.holder, to]), books.owners[books.holder, to], outlook))
     shown = re.findall(r"^  (\w+) +£(\d+) \((\w+)\) +(.*)$", talk, re.M)
     assert shown == expected * talk.count(" pay?"), talk
 
 
-def can_end_at(door, debt, owed, payments):
-    """Whether the day could end at this door within so many payments, beginning with this debt."""
-    owed = {**owed, debt: owed[debt] - NOTE}
-    holder = debt[1]
-    onward = creditors_of(holder, owed)
+def can_end_at(door, books, payments):
+    """Whether the day could end at this door within so many more payments."""
+    onward = books.creditors()
     if not onward:
-        return holder == door
-    return payments > 1 and any(can_end_at(door, (holder, to), owed, payments - 1) for to in onward)
+        return books.holder == door
+    return payments > 0 and any(can_end_at(door, books.after_paying(to), payments - 1) for to in onward)
 
 
-def audit_plan(talk, broker, debt, owed, owners, seats):
-    """What a broker announced is true, and begins with the debt that it then had paid."""
+def audit_plan(talk, broker, creditor, books):
+    """What a broker announced is true, and begins with the creditor whom it then had paid."""
     if loop := re.search(r"spots a profitable loop: (.*)\.", talk):
         stops = loop[1].split(" → ")
         route = list(zip(stops, stops[1:]))
-        assert route[0] == debt and stops[-1] == stops[0], talk
-        assert all(route.count(step) * NOTE <= owed[step] for step in route), talk
-        assert sum(owners[step] == broker for step in route) * seats > len(route), talk
+        assert route[0] == (books.holder, creditor) and stops[-1] == stops[0], talk
+        assert all(route.count(step) * NOTE <= books.owed[step] for step in route), talk
+        assert sum(books.owners[step] == broker for step in route) * len(books.purses) > len(route), talk
     elif door := re.search(r"makes for a dead end at the (\w+)'s door", talk):
-        assert can_end_at(door[1], debt, owed, NEARBY), talk
+        assert can_end_at(door[1], books.after_paying(creditor), NEARBY - 1), talk
     else:
-        assert f"{broker} sends the note to the {debt[1]}." in talk, talk
+        assert f"{broker} sends the note to the {creditor}." in talk, talk
 
 
-def sure_creditors(player, owed, owners, holder, purses):
+def sure_creditors(player, books):
     """Returns the creditors after whom every journey ends with this player a winner."""
 
     @cache
-    def is_sure(debt, debts, coins):
-        left, richer, to = dict(debts), dict(coins), debt[1]
-        left[debt] -= NOTE
-        richer[owners[debt]] += COMMISSION
-        if onward := creditors_of(to, left):
-            return all(is_sure((to, then), tuple(left.items()), tuple(richer.items())) for then in onward)
-        return richer[player] == max(richer.values())
+    def always_wins(now):
+        if onward := now.creditors():
+            return all(always_wins(now.after_paying(to)) for to in onward)
+        return now.purses[player] == max(now.purses.values())
 
-    return [to for to in creditors_of(holder, owed) if is_sure((holder, to), tuple(owed.items()), tuple(purses.items()))]
+    return [to for to in books.creditors() if always_wins(books.after_paying(to))]
 
 
 def audit_answers(talk, question, allowed, played):
@@ -282,28 +304,28 @@ def audit_bids(lot, purses, opener, on_auto, average):
 
 
 def audit_auction(text, holder, purses, first):
-    """Returns what's owed on each debt, and who owns each claim."""
+    """Returns the books once every claim is sold."""
     opening, *lots = text.split("\nLot ")
     debts = re.findall(r"the (\w+) owes the (\w+) £(\d+)", text)
-    owed, owners = {(debtor, creditor): int(pounds) for debtor, creditor, pounds in debts}, {}
+    owed = {(debtor, creditor): int(pounds) for debtor, creditor, pounds in debts}
+    books = Books(owed, {}, holder, purses)
     assert len(owed) == len(lots) == 12
-    assert audit_ledgers(opening, owed, owners, holder, purses) == 1
+    assert audit_ledgers(opening, books) == 1
     assert f"\n{list(purses)[first % len(purses)]} opens the bidding" in opening
-    on_auto, debts = set(), tuple(owed.items())
+    on_auto = set()
     for number, (lot, debt) in enumerate(zip(lots, owed)):
         assert lot.startswith(f"{number + 1} of 12: the {debt[0]} owes the {debt[1]} "), lot
         could_earn = owed[debt] // NOTE * COMMISSION
         assert f"could earn {could_earn} coins." in lot, lot
-        audit_ledgers(lot, owed, owners, holder, purses)
-        audit_odds(lot, owed, owners, holder, purses)
-        bids = audit_bids(lot, purses, first + number, on_auto, lambda: prospects(debts, holder)["average", debt])
+        audit_ledgers(lot, books)
+        audit_odds(lot, books)
+        bids = audit_bids(lot, books.purses, first + number, on_auto, lambda: books.figures()["average", debt])
         assert all(amount <= could_earn for name, amount in bids if name in BROKERS), lot
         winner, price = max(bids, key=lambda bid: bid[1])
         assert (f"Sold to {winner} for {price} coin" if price else f"free to {winner}.") in lot
-        purses[winner] -= price
-        owners[debt] = winner
+        books = books.after_sale(debt, winner, price)
     assert {debtor for debtor, _ in owed} == set(RESIDENTS)
-    return owed, owners
+    return books
 
 
 def audit_day(text, purses, turn, is_coached, is_last):
@@ -312,12 +334,8 @@ def audit_day(text, purses, turn, is_coached, is_last):
     morning, afternoon = text.split("The claims are sold")
     journey = [re.search(r"The (\w+) has the note", morning)[1]]
     dawn = dict(purses)
-    owed, owners = audit_auction(morning, journey[0], purses, turn)
-    noon, total = dict(purses), sum(owed.values())
-    owed_at_dawn = dict(owed)
-
-    def creditors():
-        return creditors_of(journey[-1], owed)
+    books = noon = audit_auction(morning, journey[0], dawn, turn)
+    total = sum(noon.owed.values())
 
     chooser, talk, were_sure = None, "", []
     for line in afternoon.splitlines():
@@ -328,44 +346,44 @@ def audit_day(text, purses, turn, is_coached, is_last):
             number, debtor, creditor, left, collector = paid.groups()
             debt = debtor, creditor
             assert int(number) == len(journey)
-            assert audit_ledgers(talk, owed, owners, debtor, purses) > 0 or number != "1"
-            assert debtor == journey[-1] and creditor in creditors()
-            is_choice = len(creditors()) > 1
+            assert audit_ledgers(talk, books) > 0 or number != "1"
+            assert debtor == journey[-1] and creditor in books.creditors()
+            is_choice = len(books.creditors()) > 1
             assert chooser == (names[turn % len(names)] if is_choice else None)
             if is_choice and chooser not in BROKERS:
-                audit_answers(talk, f"{chooser}, whom should the {debtor} pay?", creditors(), creditor)
-                audit_options(talk, owed, owners, debtor)
+                audit_answers(talk, f"{chooser}, whom should the {debtor} pay?", books.creditors(), creditor)
+                audit_options(talk, books)
             else:
                 assert "?" not in talk, talk
-            audit_odds(talk, owed, owners, debtor, purses)
+            audit_odds(talk, books)
             comparisons = talk.count("> odds") + is_coached * talk.count(" pay?")
-            assert re.findall(r"at dusk if the (\w+)", talk) == creditors() * comparisons, talk
+            assert re.findall(r"at dusk if the (\w+)", talk) == books.creditors() * comparisons, talk
             if chooser in BROKERS:
-                audit_plan(talk, chooser, debt, owed, owners, len(names))
+                audit_plan(talk, chooser, creditor, books)
             if chooser in BROKERS and is_last:
-                sure = sure_creditors(chooser, owed, owners, debtor, purses)
+                sure = sure_creditors(chooser, books)
                 assert creditor in sure or not sure, f"{chooser} was sure to win by paying one of {sure}:\n{talk}"
                 were_sure.append(sure)
             turn += is_choice
             chooser, talk = None, ""
-            owed[debt] -= NOTE
-            assert left == (f"£{owed[debt]} to go" if owed[debt] else "paid off")
-            assert collector == owners[debt]
-            purses[collector] += COMMISSION
+            books = books.after_paying(creditor)
+            assert left == (f"£{books.owed[debt]} to go" if books.owed[debt] else "paid off")
+            assert collector == books.owners[debt]
             journey.append(creditor)
 
-    assert not creditors()
+    purses.update(books.purses)
+    assert not books.creditors()
     printed = re.search(r"Its journey today:(.*)One £", afternoon, re.S)[1]
     assert re.findall(r"\w+", printed) == journey
     assert f"The {journey[-1]} owes nothing and keeps the note." in afternoon
-    assert f"paid off £{total - sum(owed.values())} of the town's £{total} of debt." in afternoon
+    assert f"paid off £{total - sum(books.owed.values())} of the town's £{total} of debt." in afternoon
     accounts = re.findall(r"^  (\w+) +(\d+) +(\d+) +(\d+) +(\d+)$", afternoon, re.M)
     assert [(name, *map(int, amounts)) for name, *amounts in accounts] == [
-        (name, dawn[name], dawn[name] - noon[name], purses[name] - noon[name], purses[name])
+        (name, dawn[name], dawn[name] - noon.purses[name], purses[name] - noon.purses[name], purses[name])
         for name in names
     ]
     if is_coached:
-        audit_coach(text, owed_at_dawn, owners, journey)
+        audit_coach(text, noon, journey)
     return were_sure
 
 
