@@ -3,12 +3,15 @@
 
 The people here answer each question as it comes, at random and often wrongly. The audit keeps its
 own books, from nothing but the printed lines and what each answer was meant to say.
+
+The sections below play a game, keep the books, read what was printed, audit it, and compare whole
+games. The games that are played come last.
 """
 import os
 import random
 import re
 import subprocess
-from collections import Counter
+from collections import Counter, namedtuple
 from dataclasses import KW_ONLY, dataclass, replace
 from fractions import Fraction
 from functools import cache
@@ -24,6 +27,9 @@ BROKERS_CHOICE = r"^(\w+) (?:sends the|spots a|makes for) .*\n.* pays the (\w+)"
 JUNK = [b"", b"help", b"ledger", b"-1", b"9" * 30, b"\xff\xfe", b"x" * 5000, b"q", b"qui", b"3 4"]
 
 auto_outcomes, changed_choices = Counter(), Counter()
+
+
+# ---- Playing a game ----
 
 
 @dataclass(frozen=True)
@@ -92,6 +98,9 @@ def play(game):
     return converse(game, respond)
 
 
+# ---- Keeping the books ----
+
+
 def creditors_of(resident, owed):
     return [to for (debtor, to), pounds in owed.items() if debtor == resident and pounds > 0]
 
@@ -125,26 +134,6 @@ class Books:
         return Books({**self.owed, debt: self.owed[debt] - NOTE}, self.owners, creditor, purses)
 
 
-def coins(amount):
-    return "1 coin" if amount == 1 else f"{amount} coins"
-
-
-def audit_ledgers(text, books):
-    """Every ledger in the text agrees with the books. Returns how many there were."""
-    owed, owners, rows = books.owed, books.owners, []
-    for debtor in RESIDENTS:
-        unpaid = [
-            f"{to} £{owed[debtor, to]}" + (f" ({owners[debtor, to]})" if (debtor, to) in owners else "")
-            for to in creditors_of(debtor, owed)
-        ]
-        rows += ["£" * (debtor == books.holder), debtor, "owes" if unpaid else "is clear", *unpaid]
-    wealth = ", ".join(f"{name} {amount}" for name, amount in books.purses.items())
-    expected = f"{' '.join(rows)} The {books.holder} has the note. Coins: {wealth}."
-    ledgers = re.findall(r"^£? +Baker +(?:owes|is clear).*?Coins: [^\n]*", text, re.M | re.S)
-    assert all(ledger.split() == expected.split() for ledger in ledgers), text
-    return len(ledgers)
-
-
 @cache
 def prospects(debts, holder):
     """Returns each exact figure, by its kind and its debt or resident. It works back from dusk."""
@@ -157,6 +146,27 @@ def prospects(debts, holder):
         then["chance", debt] = 1
         figures.update({key: Fraction(figure, len(onward)) for key, figure in then.items()})
     return figures or Counter({("keeps", holder): 1})
+
+
+def can_end_at(door, books, payments):
+    """Whether the day could end at this door within so many more payments."""
+    onward = books.creditors()
+    if not onward:
+        return books.holder == door
+    return payments > 0 and any(can_end_at(door, books.after_paying(to), payments - 1) for to in onward)
+
+
+@cache
+def sure_creditors(player, books):
+    """Returns the creditors after whom every journey ends with this player a winner."""
+
+    @cache
+    def always_wins(now):
+        if onward := now.creditors():
+            return all(always_wins(now.after_paying(to)) for to in onward)
+        return now.purses[player] == max(now.purses.values())
+
+    return [to for to in books.creditors() if always_wins(books.after_paying(to))]
 
 
 def tenths(average):
@@ -173,6 +183,90 @@ def at_dusk(books):
     for debt, owner in books.owners.items():
         totals[owner] += figures["average", debt]
     return ", ".join(f"{name} {tenths(total)}" for name, total in totals.items())
+
+
+def three_quarters(average):
+    return Fraction(tenths(average)) * 3 // 4
+
+
+def coins(amount):
+    return "1 coin" if amount == 1 else f"{amount} coins"
+
+
+# ---- Reading what was printed ----
+
+Bid = namedtuple("Bid", "talk name amount")  # `talk` is all that was said since the one before
+Lot = namedtuple("Lot", "text debt bids best before")  # `before` is the books as they then stood
+Payment = namedtuple("Payment", "talk chooser number debtor creditor left collector before")
+Day = namedtuple("Day", "opening lots afternoon payments dawn noon dusk")  # the last three are books
+
+
+def read_lots(texts, books):
+    """Returns the lots, and the books once each has gone to its highest bidder."""
+    lots = []
+    for text, debt in zip(texts, books.owed, strict=True):
+        said = re.findall(r"(.*?)^  (\w+) (?:bids (\d+)|passes)\.$", text, re.M | re.S)
+        bids = [Bid(talk, name, int(digits or 0)) for talk, name, digits in said]
+        best = max(bids, key=lambda bid: bid.amount)
+        lots.append(Lot(text, debt, bids, best, books))
+        books = books.after_sale(debt, best.name, best.amount)
+    return lots, books
+
+
+def read_payments(afternoon, books):
+    """Returns the payments, and the books after the last. One that nobody chose has no chooser."""
+    payments, chooser, talk = [], None, ""
+    for line in afternoon.splitlines():
+        talk += line + "\n"
+        if choice := re.match(r"(\w+)(, whom should| sends the| spots a| makes for)", line):
+            chooser = choice[1]
+        elif paid := re.match(r" *(\d+)\. The (\w+) pays the (\w+) \((.*)\)\. (\w+) collects 10\.$", line):
+            payments.append(Payment(talk, chooser, *paid.groups(), books))
+            books = books.after_paying(payments[-1].creditor)
+            chooser, talk = None, ""
+    return payments, books
+
+
+def read_day(text, purses):
+    morning, afternoon = text.split("The claims are sold")
+    opening, *lot_texts = morning.split("\nLot ")
+    debts = re.findall(r"the (\w+) owes the (\w+) £(\d+)", morning)
+    owed = {(debtor, creditor): int(pounds) for debtor, creditor, pounds in debts}
+    dawn = Books(owed, {}, re.search(r"The (\w+) has the note", morning)[1], purses)
+    lots, noon = read_lots(lot_texts, dawn)
+    payments, dusk = read_payments(afternoon, noon)
+    return Day(opening, lots, afternoon, payments, dawn, noon, dusk)
+
+
+def read_days(text, names):
+    days, purses = [], dict.fromkeys(names, 50)
+    for day_text in text.split("=== Day ")[1:]:
+        days.append(read_day(day_text, purses))
+        purses = days[-1].dusk.purses
+    return days
+
+
+def brokers_choices(day):
+    return [payment for payment in day.payments if payment.chooser in BROKERS]
+
+
+# ---- Auditing it against the books ----
+
+
+def audit_ledgers(text, books):
+    """Every ledger in the text agrees with the books. Returns how many there were."""
+    owed, owners, rows = books.owed, books.owners, []
+    for debtor in RESIDENTS:
+        unpaid = [
+            f"{to} £{owed[debtor, to]}" + (f" ({owners[debtor, to]})" if (debtor, to) in owners else "")
+            for to in creditors_of(debtor, owed)
+        ]
+        rows += ["£" * (debtor == books.holder), debtor, "owes" if unpaid else "is clear", *unpaid]
+    wealth = ", ".join(f"{name} {amount}" for name, amount in books.purses.items())
+    expected = f"{' '.join(rows)} The {books.holder} has the note. Coins: {wealth}."
+    ledgers = re.findall(r"^£? +Baker +(?:owes|is clear).*?Coins: [^\n]*", text, re.M | re.S)
+    assert all(ledger.split() == expected.split() for ledger in ledgers), text
+    return len(ledgers)
 
 
 def audit_odds(text, books):
@@ -194,24 +288,61 @@ def audit_odds(text, books):
         assert shown == at_dusk(books.after_paying(to)), text
 
 
-def audit_coach(text, noon, journey):
-    """Each lot has its figures, and the review agrees with the sales and the journey."""
-    figures = noon.figures()
-    expected = ["claim owner cost average earned profit"]
-    for lot, debt in zip(text.split("\nLot ")[1:], noon.owed):
-        average, chance = tenths(figures["average", debt]), percent(figures["chance", debt])
-        assert lot.splitlines()[1] == f"  It averages {average} coins, and its chance of earning is {chance}."
-        cost = int(re.search(r"Sold to \w+ for (\d+)|goes free", lot)[1] or 0)
-        earned = COMMISSION * list(zip(journey, journey[1:])).count(debt)
-        expected.append(f"{' → '.join(debt)} {noon.owners[debt]} {cost} {average} {earned} {earned - cost}")
-    assert re.search(REVIEW, text)[1].split() == " ".join(expected).split(), text
+def audit_answers(talk, question, allowed, played):
+    """The same question is put until an answer is allowed, and that answer is what's played."""
+    exchanges = re.findall(r"^(.*)\n> (.*)$", talk, re.M)
+    assert {asked for asked, _ in exchanges} == {question}, talk
+    *refused, accepted = [move for _, move in exchanges]
+    assert accepted == str(played) and played in allowed, talk
+    assert not set(refused) & set(map(str, allowed)), talk
 
 
-def without_figures(text):
-    """Takes out the coach's lines, and each request for the odds along with its question."""
-    text = re.sub(r"^(  It averages|Average at dusk if) .*\n", "", text, flags=re.M)
-    text = re.sub(r"^.*\n> odds\n(.*\n)*?Average at dusk: .*\n", "", text, flags=re.M)
-    return re.sub(REVIEW, "", text)
+def audit_bids(lot, on_auto):
+    """Each bid is allowed, and is what its bidder answered. Whoever goes on auto is added to `on_auto`."""
+    purses, best = lot.before.purses, 0
+    for talk, name, amount in lot.bids:
+        allowed = [0, *range(best + 1, purses[name] + 1)]
+        assert amount in allowed, lot.text
+        if name in BROKERS or name in on_auto or allowed == [0]:
+            assert "?" not in talk and "goes on auto" not in talk, lot.text
+        else:
+            question = f"{name}, you have {coins(purses[name])}. Bid {best + 1} or more, or pass?"
+            goes_on_auto = talk.endswith(f"  {name} goes on auto for the rest of today's auction.\n")
+            audit_answers(talk, question, [*allowed, "auto"], "auto" if goes_on_auto else amount)
+            if goes_on_auto:
+                on_auto.add(name)
+        if name in on_auto:
+            wanted = three_quarters(lot.before.figures()["average", lot.debt])
+            assert amount == max(bid for bid in allowed if bid <= wanted), lot.text
+            auto_outcomes["bid" if amount else "pass", "short" if purses[name] < wanted else "enough"] += 1
+        best = max(best, amount)
+
+
+def audit_lot(lot, number, opener):
+    """Each seat speaks once, in order from the opener, and the lot goes to the highest bidder."""
+    debtor, creditor = lot.debt
+    assert lot.text.startswith(f"{number} of 12: the {debtor} owes the {creditor} "), lot.text
+    could_earn = lot.before.owed[lot.debt] // NOTE * COMMISSION
+    assert f"could earn {could_earn} coins." in lot.text, lot.text
+    assert all(bid.amount <= could_earn for bid in lot.bids if bid.name in BROKERS), lot.text
+    audit_ledgers(lot.text, lot.before)
+    audit_odds(lot.text, lot.before)
+    names = list(lot.before.purses)
+    seat = opener % len(names)
+    assert [bid.name for bid in lot.bids] == names[seat:] + names[:seat], lot.text
+    _, winner, price = lot.best
+    assert (f"Sold to {winner} for {price} coin" if price else f"free to {winner}.") in lot.text
+
+
+def audit_auction(day, first):
+    names = list(day.dawn.purses)
+    assert len(day.lots) == 12 and {debtor for debtor, _ in day.dawn.owed} == set(RESIDENTS)
+    assert audit_ledgers(day.opening, day.dawn) == 1
+    assert f"\n{names[first % len(names)]} opens the bidding" in day.opening
+    on_auto = set()
+    for at, lot in enumerate(day.lots):
+        audit_lot(lot, number=at + 1, opener=first + at)
+        audit_bids(lot, on_auto)
 
 
 def audit_options(talk, books):
@@ -223,14 +354,6 @@ def audit_options(talk, books):
         expected.append((to, str(books.owed[books.holder, to]), books.owners[books.holder, to], outlook))
     shown = re.findall(r"^  (\w+) +£(\d+) \((\w+)\) +(.*)$", talk, re.M)
     assert shown == expected * talk.count(" pay?"), talk
-
-
-def can_end_at(door, books, payments):
-    """Whether the day could end at this door within so many more payments."""
-    onward = books.creditors()
-    if not onward:
-        return books.holder == door
-    return payments > 0 and any(can_end_at(door, books.after_paying(to), payments - 1) for to in onward)
 
 
 def audit_plan(talk, broker, creditor, books):
@@ -247,163 +370,109 @@ def audit_plan(talk, broker, creditor, books):
         assert f"{broker} sends the note to the {creditor}." in talk, talk
 
 
-def sure_creditors(player, books):
-    """Returns the creditors after whom every journey ends with this player a winner."""
-
-    @cache
-    def always_wins(now):
-        if onward := now.creditors():
-            return all(always_wins(now.after_paying(to)) for to in onward)
-        return now.purses[player] == max(now.purses.values())
-
-    return [to for to in books.creditors() if always_wins(books.after_paying(to))]
-
-
-def audit_answers(talk, question, allowed, played):
-    """The same question is put until an answer is allowed, and that answer is what's played."""
-    exchanges = re.findall(r"^(.*)\n> (.*)$", talk, re.M)
-    assert {asked for asked, _ in exchanges} == {question}, talk
-    *refused, accepted = [move for _, move in exchanges]
-    assert accepted == str(played) and played in allowed, talk
-    assert not set(refused) & set(map(str, allowed)), talk
+def audit_payment(payment, number):
+    """The note goes along an unpaid debt of its holder's, and the claim's owner collects."""
+    talk, books, debt = payment.talk, payment.before, (payment.debtor, payment.creditor)
+    assert int(payment.number) == number, talk
+    assert audit_ledgers(talk, books) > 0 or number != 1, talk
+    assert payment.debtor == books.holder and payment.creditor in books.creditors(), talk
+    left = books.owed[debt] - NOTE
+    assert payment.left == (f"£{left} to go" if left else "paid off"), talk
+    assert payment.collector == books.owners[debt], talk
 
 
-def three_quarters(average):
-    return Fraction(tenths(average)) * 3 // 4
+def audit_choice(payment, is_coached):
+    """Only a person is asked, and what's said before a payment is true."""
+    talk, books, chooser = payment.talk, payment.before, payment.chooser
+    if chooser and chooser not in BROKERS:
+        audit_answers(talk, f"{chooser}, whom should the {books.holder} pay?", books.creditors(), payment.creditor)
+        audit_options(talk, books)
+    else:
+        assert "?" not in talk, talk
+    if chooser in BROKERS:
+        audit_plan(talk, chooser, payment.creditor, books)
+    audit_odds(talk, books)
+    comparisons = talk.count("> odds") + is_coached * talk.count(" pay?")
+    assert re.findall(r"at dusk if the (\w+)", talk) == books.creditors() * comparisons, talk
 
 
-def audit_bids(lot, purses, opener, on_auto, average):
-    """Returns who bid what, having checked that each seat spoke once, in order.
-
-    Whoever goes on auto is added to `on_auto`. `average()` works out the lot's average.
-    """
-    bids, best = [], 0
-    for talk, name, digits in re.findall(r"(.*?)^  (\w+) (?:bids (\d+)|passes)\.$", lot, re.M | re.S):
-        amount = int(digits or 0)
-        allowed = [0, *range(best + 1, purses[name] + 1)]
-        assert amount in allowed, lot
-        if name in BROKERS or name in on_auto or allowed == [0]:
-            assert "?" not in talk and "goes on auto" not in talk, lot
-        else:
-            question = f"{name}, you have {coins(purses[name])}. Bid {best + 1} or more, or pass?"
-            goes_on_auto = talk.endswith(f"  {name} goes on auto for the rest of today's auction.\n")
-            audit_answers(talk, question, [*allowed, "auto"], "auto" if goes_on_auto else amount)
-            if goes_on_auto:
-                on_auto.add(name)
-        if name in on_auto:
-            wanted = three_quarters(average())
-            assert amount == max(bid for bid in allowed if bid <= wanted), lot
-            auto_outcomes["bid" if amount else "pass", "short" if purses[name] < wanted else "enough"] += 1
-        bids.append((name, amount))
-        best = max(best, amount)
-
-    names = list(purses)
-    seat = opener % len(names)
-    assert [name for name, _ in bids] == names[seat:] + names[:seat], lot
-    return bids
+def audit_steering(day, first, is_coached):
+    """Each choice is made by the next seat, until the holder owes nothing."""
+    names, turn = list(day.dawn.purses), first
+    for number, payment in enumerate(day.payments, start=1):
+        audit_payment(payment, number)
+        is_choice = len(payment.before.creditors()) > 1
+        assert payment.chooser == (names[turn % len(names)] if is_choice else None), payment.talk
+        audit_choice(payment, is_coached)
+        turn += is_choice
+    assert not day.dusk.creditors()
 
 
-def audit_auction(text, holder, purses, first):
-    """Returns the books once every claim is sold."""
-    opening, *lots = text.split("\nLot ")
-    debts = re.findall(r"the (\w+) owes the (\w+) £(\d+)", text)
-    owed = {(debtor, creditor): int(pounds) for debtor, creditor, pounds in debts}
-    books = Books(owed, {}, holder, purses)
-    assert len(owed) == len(lots) == 12
-    assert audit_ledgers(opening, books) == 1
-    assert f"\n{list(purses)[first % len(purses)]} opens the bidding" in opening
-    on_auto = set()
-    for number, (lot, debt) in enumerate(zip(lots, owed)):
-        assert lot.startswith(f"{number + 1} of 12: the {debt[0]} owes the {debt[1]} "), lot
-        could_earn = owed[debt] // NOTE * COMMISSION
-        assert f"could earn {could_earn} coins." in lot, lot
-        audit_ledgers(lot, books)
-        audit_odds(lot, books)
-        bids = audit_bids(lot, books.purses, first + number, on_auto, lambda: books.figures()["average", debt])
-        assert all(amount <= could_earn for name, amount in bids if name in BROKERS), lot
-        winner, price = max(bids, key=lambda bid: bid[1])
-        assert (f"Sold to {winner} for {price} coin" if price else f"free to {winner}.") in lot
-        books = books.after_sale(debt, winner, price)
-    assert {debtor for debtor, _ in owed} == set(RESIDENTS)
-    return books
-
-
-def audit_day(text, purses, turn, is_coached, is_last):
-    """On the last day, returns the creditors that were sure at each choice by a broker."""
-    names = list(purses)
-    morning, afternoon = text.split("The claims are sold")
-    journey = [re.search(r"The (\w+) has the note", morning)[1]]
-    dawn = dict(purses)
-    books = noon = audit_auction(morning, journey[0], dawn, turn)
-    total = sum(noon.owed.values())
-
-    chooser, talk, were_sure = None, "", []
-    for line in afternoon.splitlines():
-        talk += line + "\n"
-        if choice := re.match(r"(\w+)(, whom should| sends the| spots a| makes for)", line):
-            chooser = choice[1]
-        elif paid := re.match(r" *(\d+)\. The (\w+) pays the (\w+) \((.*)\)\. (\w+) collects 10\.$", line):
-            number, debtor, creditor, left, collector = paid.groups()
-            debt = debtor, creditor
-            assert int(number) == len(journey)
-            assert audit_ledgers(talk, books) > 0 or number != "1"
-            assert debtor == journey[-1] and creditor in books.creditors()
-            is_choice = len(books.creditors()) > 1
-            assert chooser == (names[turn % len(names)] if is_choice else None)
-            if is_choice and chooser not in BROKERS:
-                audit_answers(talk, f"{chooser}, whom should the {debtor} pay?", books.creditors(), creditor)
-                audit_options(talk, books)
-            else:
-                assert "?" not in talk, talk
-            audit_odds(talk, books)
-            comparisons = talk.count("> odds") + is_coached * talk.count(" pay?")
-            assert re.findall(r"at dusk if the (\w+)", talk) == books.creditors() * comparisons, talk
-            if chooser in BROKERS:
-                audit_plan(talk, chooser, creditor, books)
-            if chooser in BROKERS and is_last:
-                sure = sure_creditors(chooser, books)
-                assert creditor in sure or not sure, f"{chooser} was sure to win by paying one of {sure}:\n{talk}"
-                were_sure.append(sure)
-            turn += is_choice
-            chooser, talk = None, ""
-            books = books.after_paying(creditor)
-            assert left == (f"£{books.owed[debt]} to go" if books.owed[debt] else "paid off")
-            assert collector == books.owners[debt]
-            journey.append(creditor)
-
-    purses.update(books.purses)
-    assert not books.creditors()
-    printed = re.search(r"Its journey today:(.*)One £", afternoon, re.S)[1]
-    assert re.findall(r"\w+", printed) == journey
-    assert f"The {journey[-1]} owes nothing and keeps the note." in afternoon
-    assert f"paid off £{total - sum(books.owed.values())} of the town's £{total} of debt." in afternoon
-    accounts = re.findall(r"^  (\w+) +(\d+) +(\d+) +(\d+) +(\d+)$", afternoon, re.M)
+def audit_dusk(day):
+    """The journey, the debt that was paid off and the accounts all agree with the books."""
+    printed = re.search(r"Its journey today:(.*)One £", day.afternoon, re.S)[1]
+    assert re.findall(r"\w+", printed) == [day.dawn.holder, *(payment.creditor for payment in day.payments)]
+    assert f"The {day.dusk.holder} owes nothing and keeps the note." in day.afternoon
+    total, left = sum(day.dawn.owed.values()), sum(day.dusk.owed.values())
+    assert f"paid off £{total - left} of the town's £{total} of debt." in day.afternoon
+    dawn, noon, dusk = day.dawn.purses, day.noon.purses, day.dusk.purses
+    accounts = re.findall(r"^  (\w+) +(\d+) +(\d+) +(\d+) +(\d+)$", day.afternoon, re.M)
     assert [(name, *map(int, amounts)) for name, *amounts in accounts] == [
-        (name, dawn[name], dawn[name] - noon.purses[name], purses[name] - noon.purses[name], purses[name])
-        for name in names
+        (name, dawn[name], dawn[name] - noon[name], dusk[name] - noon[name], dusk[name]) for name in dawn
     ]
-    if is_coached:
-        audit_coach(text, noon, journey)
-    return were_sure
 
 
-def audit_game(text, names, days, is_coached):
-    """Returns the creditors that were sure at each choice by a broker on the last day."""
-    purses = dict.fromkeys(names, 50)
-    assert text.count("=== Day ") == days
-    for number, day in enumerate(text.split("=== Day ")[1:]):
-        were_sure = audit_day(day, purses, number, is_coached, is_last=number == days - 1)
+def audit_coach(day):
+    """Each lot has its figures, and the review agrees with the sales and the journey."""
+    figures = day.dawn.figures()
+    paid = [(payment.debtor, payment.creditor) for payment in day.payments]
+    expected = ["claim owner cost average earned profit"]
+    for lot in day.lots:
+        average, chance = tenths(figures["average", lot.debt]), percent(figures["chance", lot.debt])
+        assert lot.text.splitlines()[1] == f"  It averages {average} coins, and its chance of earning is {chance}."
+        cost, earned = lot.best.amount, COMMISSION * paid.count(lot.debt)
+        expected.append(f"{' → '.join(lot.debt)} {lot.best.name} {cost} {average} {earned} {earned - cost}")
+    assert re.search(REVIEW, day.afternoon)[1].split() == " ".join(expected).split(), day.afternoon
+
+
+def audit_sure_wins(last_day):
+    """A broker that has a sure creditor pays a sure one."""
+    for payment in brokers_choices(last_day):
+        sure = sure_creditors(payment.chooser, payment.before)
+        assert payment.creditor in sure or not sure, f"{sure} would have been sure:\n{payment.talk}"
+
+
+def audit_game(text, game):
+    days = read_days(text, game.names)
+    assert len(days) == game.days
+    for first, day in enumerate(days):
+        audit_auction(day, first)
+        audit_steering(day, first, game.is_coached)
+        audit_dusk(day)
+        if game.is_coached:
+            audit_coach(day)
+    audit_sure_wins(days[-1])
+    purses = days[-1].dusk.purses
     most = max(purses.values())
-    winners = " and ".join(name for name in names if purses[name] == most)
+    winners = " and ".join(name for name in purses if purses[name] == most)
     assert re.match(f"{winners} (wins|share the win) with {most} coin", text.splitlines()[-1])
-    return were_sure
+
+
+# ---- Comparing whole games ----
 
 
 def check(game):
     print(game)
     text = play(game)
-    audit_game(text, game.names, game.days, game.is_coached)
+    audit_game(text, game)
     return text
+
+
+def without_figures(text):
+    """Takes out the coach's lines, and each request for the odds along with its question."""
+    text = re.sub(r"^(  It averages|Average at dusk if) .*\n", "", text, flags=re.M)
+    text = re.sub(r"^.*\n> odds\n(.*\n)*?Average at dusk: .*\n", "", text, flags=re.M)
+    return re.sub(REVIEW, "", text)
 
 
 def check_every_way(game):
@@ -437,19 +506,21 @@ def check_last_day(game):
     """A game goes just like one that's a day longer, until a broker has to change its choice to be
     sure of winning. It then pays the first sure creditor, and announces nothing more.
     """
-    print(game, "against a longer game")
-    text, longer = play(game), play(replace(game, days=game.days + 1))
-    were_sure = audit_game(text, game.names, game.days, is_coached=False)
+    text, longer = check(game), play(replace(game, days=game.days + 1))
     shown, usual = (re.split(r"=== Day .*", printed)[1 : game.days + 1] for printed in (text, longer))
     assert shown[:-1] == usual[:-1]
-    for sure, choice in zip(were_sure, re.finditer(BROKERS_CHOICE, usual[-1], re.M)):
+    last_day = read_days(text, game.names)[-1]
+    for payment, choice in zip(brokers_choices(last_day), re.finditer(BROKERS_CHOICE, usual[-1], re.M)):
         broker, creditor = choice.groups()
+        sure = sure_creditors(payment.chooser, payment.before)
         if sure and creditor not in sure:
             assert shown[-1].startswith(f"{usual[-1][: choice.start()]}{broker} sends the note to the {sure[0]}.\n")
             changed_choices[broker] += 1
             return
     assert shown[-1].startswith(usual[-1])
 
+
+# ---- The games ----
 
 for seed in range(5):
     for names, days in [(["Ann", "Bo"], 3), (["Ann", "Pip", "Quill"], 3), (["Sable", "Ann", "Bo", "Quill", "Pip"], 2)]:
