@@ -39,15 +39,9 @@ None.
 - Each average and chance is rounded by itself, so the printed ones needn't add up: the chances of
   keeping the note can come to 101%, and an average at dusk can differ from the sum of its rows.
 - The coach says "coins" after any average, even 1.0.
-- A broker that would bid more than a lot could earn bids exactly that amount, if it beats the best
-  bid so far, and otherwise passes.
-- A tie for the most coins is a shared win.
-- A player who is named alone is joined by two brokers.
 - Names have to differ by more than case, by Unicode's default rules. Names that only look alike are
   accepted, since the people at one keyboard choose their own. So `Ann` can sit with an `Ann` that has
   a zero-width space in it, or the Turkish `IŞIK` with `Işık`, and a name can be wholly invisible.
-- An answer that's blank or makes no sense is asked for again. Only `quit` and `auto` have to be
-  typed in full.
 - A game that's cut short has no winner. The exit code is 0 after `quit`, 1 if the input ends or
   can't be read, 2 for a bad command line, 101 if the output can't be written, and 141 if it goes to
   a pipe that's closed.
